@@ -1,0 +1,61 @@
+// The imagined machine: which area holds each place, and what's there at each start.
+import ./tree { Entry, Place, Tree }
+
+pub table Storage | description: Str {
+  system          | "the read-only system"
+  persistent      | "persistent storage"
+  scratch         | "scratch space"
+}
+
+// At the first start, everything that was staged is there. After a restart, scratch space is empty.
+pub type Start = first | restart
+
+// `staged_at` names the area's folder on the build computer, and is only for reports.
+pub data Area { storage: Storage, staged_at: Text, tree: Tree }
+pub data Attachment { point: Place, area: Area }
+
+// The attachments are in the order in which they're made.
+pub type Kiosk { pub readonly attachments: List<Attachment> }
+  claim @attachments.size > 0 and @attachments[0].point.is_empty()
+
+pub fn Kiosk.new(take root: Area) -> Kiosk {
+  Kiosk { attachments: [Attachment { point: [], area: root }] }
+}
+
+pub fn Kiosk.attach(edit self, take point: Place, take area: Area) {
+  @attachments.push(Attachment { point, area })
+}
+
+// Returns the position of the attachment that holds a place: the last one made at or above it.
+pub fn Kiosk.holder_of(self, place: [Text]) -> Size {
+  claim result < @attachments.size and place.starts_with(@attachments[result].point)
+  claim every later in result + 1..@attachments.size {
+    not place.starts_with(@attachments[later].point)
+  }
+
+  @attachments.find_last_where(attachment => place.starts_with(attachment.point))
+    else panic("the first attachment is above every place")
+}
+
+pub fn Kiosk.storage_at(self, place: [Text]) -> Storage {
+  @attachments[@holder_of(place)].area.storage
+}
+
+pub fn Kiosk.is_attachment_point(self, place: [Text]) -> Bool {
+  @attachments.any(attachment => attachment.point == place)
+}
+
+// Returns what the running kiosk has at a place. Follows no link.
+pub fn Kiosk.entry_at(self, place: [Text], start: Start) -> Entry? {
+  // After a restart, scratch space has nothing but its own top folder.
+  claim if start == :restart and @storage_at(place) == :scratch and result is some(entry) {
+    entry == :folder and @is_attachment_point(place)
+  }
+
+  holder = @attachments[@holder_of(place)]
+  below = place[holder.point.size..]
+  is_wiped = start == :restart and holder.area.storage == :scratch
+  if is_wiped and not below.is_empty() { return none }
+
+  holder.area.tree.entry_at(below)
+}
