@@ -1,0 +1,94 @@
+// Resolves a path in the imagined kiosk, one name at a time, as Linux does (path_resolution(7)).
+import system
+import ./kiosk { Kiosk, Start }
+import ./tree { Entry, Place }
+
+// These are Linux's own limits: MAXSYMLINKS, NAME_MAX, and PATH_MAX less its closing zero.
+pub const max_links = 40
+const max_name_bytes = 255
+const max_path_bytes = 4095
+
+pub data Hop { link: Place, target: Text }
+
+pub table Obstacle | description: Str {
+  missing_folder   | "this folder isn't there"
+  not_folder       | "this isn't a folder"
+  too_many_links   | "too many links, or a loop of them"
+  name_too_long    | "this name is too long"
+  path_too_long    | "the path is too long"
+}
+
+// `vacant` means that the last name isn't there but its folder is, so a write would create it.
+pub type End = found(Entry) | vacant | blocked(Obstacle)
+
+// `hops` are the links that were followed, in order, and `place` is where the route ended.
+pub data Route { hops: List<Hop>, place: Place, end: End }
+
+// Follows a path from the kiosk's root, including a link in its last name.
+pub fn follow(kiosk: Kiosk, start: Start, path: Str) -> Route uses nothing {
+  if byte_count(path) > max_path_bytes {
+    return Route { hops: [], place: [], end: :blocked(:path_too_long) }
+  }
+
+  follow_from(kiosk, start, [], path)
+}
+
+// Follows a path that's relative to `folder`.
+pub fn follow_from(kiosk: Kiosk, start: Start, folder: Place, path: Str) -> Route uses nothing {
+  claim terminates
+  claim result.hops.size <= max_links
+
+  // Each link that was followed is one that the kiosk has at this start.
+  claim every hop in result.hops { kiosk.entry_at(hop.link, start) == :link(hop.target) }
+
+  // The route ends at what's really there, and never at a link that it should have followed.
+  claim if result.end is :found(entry) { entry is not :link(_) }
+  claim if result.end is :vacant { kiosk.entry_at(result.place, start) is none }
+
+  var place = folder, hops = List<Hop>(), pending = names_last_first(path)
+  while pending.pop() is some(name) {
+    // An empty name comes from a doubled or a final slash. It stays pending like any other, so what
+    // comes before a final slash has to be a folder.
+    if name == "" or name == "." { continue }
+    if name == ".." {
+      _ = place.pop()  // The root is its own parent.
+      continue
+    }
+
+    place.push(name)
+    if byte_count(name) > max_name_bytes {
+      return Route { hops, place, end: :blocked(:name_too_long) }
+    }
+
+    is_last = pending.is_empty()
+    entry = kiosk.entry_at(place, start) else return Route {
+      hops,
+      place,
+      end: if is_last { :vacant } else { :blocked(:missing_folder) },
+    }
+
+    match entry {
+      :folder => {}
+      :file | :special => {
+        return Route {
+          hops,
+          place,
+          end: if is_last { :found(entry) } else { :blocked(:not_folder) },
+        }
+      }
+      :link(target) => {
+        if hops.size == max_links { return Route { hops, place, end: :blocked(:too_many_links) } }
+        hops.push(Hop { link: place, target })
+        if target.starts_with("/") { place.clear() } else { _ = place.pop() }
+        pending.append(names_last_first(target))
+      }
+    }
+  }
+
+  Route { hops, place, end: :found(:folder) }
+}
+
+fn names_last_first(path: Str) -> List<Text> { path.split('/').map(name => Text(name)).reversed() }
+
+// A byte that isn't UTF-8 takes four in a name's text, but only one on the disk.
+fn byte_count(text: Str) -> Size { system.raw_name_bytes(text).size }
