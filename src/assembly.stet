@@ -1,0 +1,45 @@
+// Attaches areas as the kiosk does when it starts, and finds what they hide.
+import ./kiosk { Area, Kiosk }
+import ./routes { Route }
+import ./tree { Entry, Place }
+
+// `covers` holds the point of an earlier area that would be out of reach.
+pub type Refusal = no_folder | covers(Place)
+pub data Unattached { point: Text, staged_at: Text, route: Route, refusal: Refusal }
+
+// Attaches an area at the folder that `point` leads to. That has to work at every start, so it's
+// resolved without what's staged in scratch space.
+pub fn attach(edit kiosk: Kiosk, point: Str, take area: Area) {
+  route = routes.follow(kiosk, :restart, point)
+  if refusal_of(kiosk, route) is some(refusal) {
+    fail Unattached { point, staged_at: area.staged_at, route, refusal }
+  }
+
+  kiosk.attach(route.place, area)
+}
+
+fn refusal_of(kiosk: Kiosk, route: Route) -> Refusal? {
+  if route.end != :found(:folder) { return :no_folder }
+  covered = try kiosk.attachments.first_where(earlier => earlier.point.starts_with(route.place))
+  :covers(covered.point)
+}
+
+// `staged_in` and `cover` are positions among the kiosk's attachments. `below` is the entry's place
+// in the area that it was staged in.
+pub data Hidden { staged_in: Size, cover: Size, below: Place, entry: Entry }
+
+// Lists all that's staged where another area is attached over it.
+pub fn hidden_entries(kiosk: Kiosk) -> List<Hidden> {
+  var hidden = List<Hidden>()
+  for staged_in, attachment in kiosk.attachments {
+    for folder, entries in attachment.area.tree.folders {
+      cover = kiosk.holder_of(attachment.point + folder)
+      if cover == staged_in { continue }
+      for name, entry in entries {
+        hidden.push(Hidden { staged_in, cover, below: folder + [name], entry })
+      }
+    }
+  }
+
+  hidden
+}
