@@ -1,0 +1,46 @@
+// The file of needs, which has a line for each of the application's paths, as in `erase /tmp/scan`.
+import shlex
+import system
+
+pub type Kind =
+  | survive  // It's written, and has to be there after a restart.
+  | erase    // It's written, and has to be gone after a restart.
+  | write    // It's written, and either will do.
+  | read     // It has to be there at every start.
+
+// A path that ends in a slash names a folder, and any other names a file.
+pub data Need { kind: Kind, path: Text }
+
+pub table Mistake | description: Str {
+  bad_quoting     | "a quote or an escape is unfinished or invalid"
+  unknown_need    | "expected survive, erase, write or read"
+  no_path         | "expected a path after the need"
+  relative_path   | "the path has to start with /"
+  zero_byte       | "a path can't have a zero byte"
+  extra_words     | "there's more after the path (put quotes around a path that has spaces)"
+}
+
+pub data BadLine { number: Int, mistake: Mistake }
+
+// Words are quoted as in a shell, and # starts a comment. A path needn't be UTF-8.
+pub fn parse(contents: [u8]) -> List<Need> {
+  var needs = List<Need>()
+  for index, line in system.decode_file_name(contents).trim_prefix("\u{feff}").lines() {
+    need = parse_line(line) catch mistake { fail BadLine { number: index + 1, mistake } }
+    if need is some(stated) { needs.push(stated) }
+  }
+
+  needs
+}
+
+// Returns none for a blank line or a comment.
+fn parse_line(line: Str) -> Need? {
+  words = shlex.split(line, skip_comments: true) else fail Mistake.bad_quoting
+  kind = Kind.from_name(try words.first()) else fail Mistake.unknown_need
+  path = words.get(1) else fail Mistake.no_path
+  if not path.starts_with("/") { fail Mistake.relative_path }
+  if path.has(0) { fail Mistake.zero_byte }
+  if words.size > 2 { fail Mistake.extra_words }
+
+  Need { kind, path }
+}

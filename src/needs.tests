@@ -1,0 +1,23 @@
+test "needs are read in order, past comments and blank lines" {
+  expect parse("\u{feff}# Receipts\nsurvive /data/a#1  # kept\r\n\n  erase '/tmp/my scans/'")
+    == [Need { kind: :survive, path: "/data/a#1" }, Need { kind: :erase, path: "/tmp/my scans/" }]
+}
+
+test "a path that isn't UTF-8 keeps its bytes" {
+  expect system.raw_name_bytes(parse(concat(["read /", [0xff]]))[0].path) == ['/', 0xff]
+}
+
+test "a mistake is reported with its line" {
+  expect parse("\nkeep /a") fails BadLine { number: 2, mistake: :unknown_need }
+  expect parse("erase") fails BadLine { number: 1, mistake: :no_path }
+  expect parse("erase tmp/a") fails BadLine { number: 1, mistake: :relative_path }
+  expect parse("erase ''") fails BadLine { number: 1, mistake: :relative_path }
+  expect parse("erase '/a") fails BadLine { number: 1, mistake: :bad_quoting }
+  expect parse(concat(["erase /a", [0]])) fails BadLine { number: 1, mistake: :zero_byte }
+  expect parse("erase /my scans") fails BadLine { number: 1, mistake: :extra_words }
+}
+
+test "any bytes give absolute paths or a mistake" (kind: Kind, rest: List<u8>) {
+  needs = parse(concat(["{kind.name} /", rest])) catch _ { return }
+  expect needs.size > 0 and needs.all(need => need.path.starts_with("/"))
+}
