@@ -1,0 +1,74 @@
+// Checks a need against where its path leads, both at the first start and after a restart.
+import ./kiosk { Kiosk, Start, Storage }
+import ./needs { Kind, Need }
+import ./routes { Obstacle, Route }
+
+pub type Fault =
+  | blocked(Obstacle)
+  | missing    // There's nothing to read.
+  | is_folder  // The need is for a file.
+  | special    // A device, a pipe or a socket may send what's written anywhere.
+  | read_only
+  | wiped
+  | kept
+
+pub data Finding { start: Start, route: Route, fault: Fault }
+
+// Returns all that's wrong, so the need is met if there are no findings.
+pub fn check(kiosk: Kiosk, need: Need) -> List<Finding> {
+  claim if result.is_empty() {
+    every start: Start { meets(kiosk, need.kind, route_of(kiosk, need, start)) }
+  }
+
+  check_at(kiosk, need, :first) + check_at(kiosk, need, :restart)
+}
+
+// The spec's words for each need.
+spec fn meets(kiosk: Kiosk, kind: Kind, route: Route) -> Bool {
+  can_write = route.end is :vacant | :found(:file) | :found(:folder)
+  storage = kiosk.storage_at(route.place)
+  match kind {
+    :survive => can_write and storage == :persistent
+    :erase => can_write and storage == :scratch
+    :write => can_write and storage != :system
+    :read => route.end is :found(_)
+  }
+}
+
+pub fn route_of(kiosk: Kiosk, need: Need, start: Start) -> Route {
+  routes.follow(kiosk, start, need.path)
+}
+
+fn check_at(kiosk: Kiosk, need: Need, start: Start) -> List<Finding> {
+  route = route_of(kiosk, need, start)
+  if fault_of(kiosk, need.kind, route) is some(fault) { return [Finding { start, route, fault }] }
+  if route.end == :found(:folder) and not need.path.ends_with("/") {
+    return [Finding { start, route, fault: :is_folder }]
+  }
+
+  []
+}
+
+fn fault_of(kiosk: Kiosk, kind: Kind, route: Route) -> Fault? {
+  claim if route.end is not :found(:link(_)) { (result is none) == meets(kiosk, kind, route) }
+
+  // Passenger data that lands in persistent storage is reported as just that.
+  claim if kind == :erase and route.end is :vacant | :found(:file) | :found(:folder) {
+    (result == :kept) == (kiosk.storage_at(route.place) == :persistent)
+  }
+
+  match route.end {
+    :blocked(obstacle) => :blocked(obstacle)
+    :vacant if kind == :read => :missing
+    :found(:special) if kind != :read => :special
+    :vacant | :found(_) => storage_fault(kind, kiosk.storage_at(route.place))
+  }
+}
+
+table storage_fault(kind: Kind, storage: Storage) -> Fault? {
+  :read    | _           => none
+  _        | :system     => :read_only
+  :survive | :scratch    => :wiped
+  :erase   | :persistent => :kept
+  _        | _           => none
+}

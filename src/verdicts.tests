@@ -1,0 +1,48 @@
+import ./samples { sample }
+
+// Returns the faults of the need on this line, at the first start and after a restart.
+fn faults(kiosk: Kiosk, line: Str) -> (List<Fault>, List<Fault>) {
+  findings = check(kiosk, needs.parse(line)[0])
+  (
+    findings.filter(it => it.start == :first).map(it => it.fault),
+    findings.filter(it => it.start == :restart).map(it => it.fault),
+  )
+}
+
+test "each need against each kind of storage" {
+  kiosk = sample(system: ["a"], data: ["a"], scratch: ["a"])
+  expect faults(kiosk, "survive /a") == ([:read_only], [:read_only])
+  expect faults(kiosk, "survive /data/a") == ([], [])
+  expect faults(kiosk, "survive /tmp/a") == ([:wiped], [:wiped])
+  expect faults(kiosk, "erase /a") == ([:read_only], [:read_only])
+  expect faults(kiosk, "erase /data/a") == ([:kept], [:kept])
+  expect faults(kiosk, "erase /tmp/a") == ([], [])
+  expect faults(kiosk, "write /a") == ([:read_only], [:read_only])
+  expect faults(kiosk, "write /data/a") == ([], [])
+  expect faults(kiosk, "write /tmp/a") == ([], [])
+  expect faults(kiosk, "read /a") == ([], [])
+  expect faults(kiosk, "read /data/a") == ([], [])
+  expect faults(kiosk, "read /tmp/a") == ([], [:missing])
+}
+
+test "a write through a dangling link lands at its target" {
+  kiosk = sample(system: ["log -> data/log"], scratch: ["scan -> /data/scan"])
+  expect faults(kiosk, "survive /log") == ([], [])
+  expect faults(kiosk, "erase /tmp/scan") == ([:kept], [])
+  expect faults(kiosk, "survive /tmp/scan") == ([], [:wiped])
+}
+
+test "a folder that's staged in scratch space only works until the restart" {
+  kiosk = sample(scratch: ["session/"])
+  expect faults(kiosk, "erase /tmp/session/a") == ([], [:blocked(:missing_folder)])
+  expect faults(kiosk, "erase /tmp/session/") == ([], [:blocked(:missing_folder)])
+}
+
+test "a path has to lead to the kind of thing that it names" {
+  kiosk = sample(data: ["file", "folder/", "pipe|"])
+  expect faults(kiosk, "survive /data/folder/") == ([], [])
+  expect faults(kiosk, "survive /data/folder") == ([:is_folder], [:is_folder])
+  expect faults(kiosk, "survive /data/file/") == ([:blocked(:not_folder)], [:blocked(:not_folder)])
+  expect faults(kiosk, "survive /data/pipe") == ([:special], [:special])
+  expect faults(kiosk, "read /data/pipe") == ([], [])
+}
