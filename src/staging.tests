@@ -1,0 +1,34 @@
+import file_details
+import system { FakeDisk }
+import ./samples { area }
+
+with Fs, Disk, FileInfo, FileControl = FakeDisk.new()
+
+test "links are copied as text, and never followed" {
+  Fs.files["outside/secret"] = []
+  Fs.files["stage/etc/hosts"] = []
+  io.make_folders("stage/empty")
+  file_details.make_symlink("/here/outside", "stage/absolute")
+  file_details.make_symlink("../../outside", "stage/etc/relative")
+  file_details.make_pipe("stage/pipe", 0o600)
+  items = [
+    "etc/hosts",
+    "empty/",
+    "absolute -> /here/outside",
+    "etc/relative -> ../../outside",
+    "pipe|",
+  ]
+  expect read_tree("stage") == area(:system, items).tree
+}
+
+test "the staged folder may itself be a link" {
+  Fs.files["build-7/a"] = []
+  file_details.make_symlink("build-7", "latest")
+  expect read_tree("latest") == area(:system, ["a"]).tree
+}
+
+test "a folder that can't be read fails the survey" {
+  Fs.files["stage/private/a"] = []
+  file_details.chmod("stage/private", each(0o000, 0o100))
+  expect read_tree("stage") fails io.Error { reason: :denied, .. }
+}
