@@ -33,7 +33,7 @@ pub fn hidden_entries(kiosk: Kiosk) -> List<Hidden> {
   var hidden = List<Hidden>()
   for staged_in, attachment in kiosk.attachments {
     for folder, entries in attachment.area.tree.folders {
-      cover = kiosk.holder_of(attachment.point + folder)
+      cover = kiosk.holder_of((copy attachment.point) + folder)
       if cover == staged_in { continue }
       for name, entry in entries {
         hidden.push(Hidden { staged_in, cover, below: folder + [name], entry })

@@ -1,11 +1,8 @@
 // The imagined machine: which area holds each place, and what's there at each start.
 import ./tree { Entry, Place, Tree }
 
-pub table Storage | description: Str {
-  system          | "the read-only system"
-  persistent      | "persistent storage"
-  scratch         | "scratch space"
-}
+// The system is read-only, and scratch space is wiped at each restart.
+pub type Storage = system | persistent | scratch
 
 // At the first start, everything that was staged is there. After a restart, scratch space is empty.
 pub type Start = first | restart

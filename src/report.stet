@@ -1,0 +1,106 @@
+// Words the survey's results for an engineer.
+import system
+import ./assembly { Hidden, Unattached }
+import ./kiosk { Kiosk }
+import ./needs { Need }
+import ./routes { Route }
+import ./tree { path_of }
+import ./verdicts { Fault, Finding }
+
+// Returns one line for a need that's met, and each failing route for one that isn't.
+pub fn of_need(kiosk: Kiosk, need: Need, findings: [Finding]) -> Text {
+  stated = "{need.kind.name} {shown(need.path)}"
+  if findings.is_empty() {
+    return "ok    {stated} -> {located(kiosk, verdicts.route_of(kiosk, need, :restart).place)}\n"
+  }
+
+  var text = "FAIL  {stated}\n"
+  for finding in findings {
+    when = if finding.start == :first { "at the first start" } else { "after a restart" }
+    is_constant = findings.count(it => (it.route, it.fault) == (finding.route, finding.fault)) > 1
+    if is_constant and finding.start == :restart { continue }
+
+    text.add("      {if is_constant { "at every start" } else { when }}: {reason(finding.fault)}\n")
+    text.add(of_route(kiosk, finding.route))
+  }
+
+  text
+}
+
+fn reason(fault: Fault) -> Text {
+  match fault {
+    :blocked(obstacle) => obstacle.description
+    :missing => "there's nothing to read"
+    :is_folder => "this is a folder, not a file (a path for a folder ends in /)"
+    :special => "this is a device, a pipe or a socket, so a write could go anywhere"
+    :read_only => "the write fails, because the area is read-only"
+    :wiped => "what's written vanishes at restart"
+    :kept => "what's written is kept, and has to be erased"
+  }
+}
+
+pub fn of_unattached(kiosk: Kiosk, failure: Unattached) -> Text {
+  problem = match failure.refusal {
+    :covers(point) => "it would cover the area that's already at {shown(path_of(point))}"
+    :no_folder => match failure.route.end {
+      :blocked(obstacle) => "after a restart: {obstacle.description}"
+      :vacant | :found(_) => "after a restart: there's no folder to attach it to"
+    }
+  }
+
+  "FAIL  attach {shown(failure.staged_at)} at {shown(failure.point)}\n      {problem}\n"
+    + of_route(kiosk, failure.route)
+    + "\nThe kiosk can't be assembled, so no needs were checked.\n"
+}
+
+fn of_route(kiosk: Kiosk, route: Route) -> Text {
+  links = route.hops.map(hop => "        link {located(kiosk, hop.link)} -> {shown(hop.target)}\n")
+  links.join("") + "        ends at {located(kiosk, route.place)}\n"
+}
+
+// Groups the entries by the attachment point that hides them, and names each as it's staged.
+pub fn of_hidden(kiosk: Kiosk, hidden: [Hidden]) -> Text {
+  var text = ""
+  for group in hidden.sorted_by(it => (it.cover, it.below[..])).chunks_by(it => it.cover) {
+    text.add("\nHidden beneath {shown(path_of(kiosk.attachments[group[0].cover].point))}:\n")
+    for item in group {
+      top = kiosk.attachments[item.staged_in].area.staged_at.trim_suffix("/")
+      ending = match item.entry {
+        :folder => "/"
+        :link(target) => " -> {target}"
+        :file | :special => ""
+      }
+
+      text.add("  {shown("{top}{path_of(item.below)}{ending}")}\n")
+    }
+  }
+
+  text
+}
+
+pub fn summary(need_count: Int, failed_count: Int, hidden_count: Int) -> Text {
+  hidden = hidden_count.with_noun("hidden entry", "hidden entries")
+  "\n{need_count.with_noun("need", "needs")}, {failed_count.with_commas()} failed, {hidden}\n"
+}
+
+fn located(kiosk: Kiosk, place: [Text]) -> Text {
+  "{shown(path_of(place))} ({kiosk.storage_at(place).name})"
+}
+
+// A staged name may hold any bytes. Escapes those that could forge a line or steer a terminal.
+fn shown(name: Str) -> Text {
+  var text = ""
+  for char in name.chars {
+    if char == '\\' {
+      text.add("\\\\")
+    } else if char.is_unsafe_to_print() {
+      for byte in system.raw_name_bytes("{char}") { text.add("\\x{Int(byte).hex(2)}") }
+    } else {
+      text.push_char(char)
+    }
+  }
+
+  text
+}
+
+expect shown("é\n\\" + system.decode_file_name([0xff])) == `é\x0a\\\xff`
