@@ -8,8 +8,9 @@ pub type Kind =
   | write    // It's written, and either will do.
   | read     // It has to be there at every start.
 
-// A path that ends in a slash names a folder, and any other names a file.
-pub data Need { kind: Kind, path: Text }
+// A path that ends in a slash names a folder, and any other names a file. `makes_folders` means
+// that the application does what `mkdir -p` does before it writes.
+pub data Need { kind: Kind, path: Text, makes_folders: Bool = false }
 
 pub table Mistake | description: Str {
   bad_quoting     | "a quote or an escape is unfinished or invalid"
@@ -17,7 +18,8 @@ pub table Mistake | description: Str {
   no_path         | "expected a path after the need"
   relative_path   | "the path has to start with /"
   zero_byte       | "a path can't have a zero byte"
-  extra_words     | "there's more after the path (put quotes around a path that has spaces)"
+  extra_words     | "only mkdir may follow the path (put quotes around a path that has spaces)"
+  mkdir_to_read   | "mkdir is only for a path that's written"
 }
 
 pub data BadLine { number: Int, mistake: Mistake }
@@ -40,7 +42,10 @@ fn parse_line(line: Str) -> Need? {
   path = words.get(1) else fail Mistake.no_path
   if not path.starts_with("/") { fail Mistake.relative_path }
   if path.has(0) { fail Mistake.zero_byte }
-  if words.size > 2 { fail Mistake.extra_words }
 
-  Need { kind, path }
+  makes_folders = words.size > 2
+  if makes_folders and words[2..] != ["mkdir"] { fail Mistake.extra_words }
+  if makes_folders and kind == :read { fail Mistake.mkdir_to_read }
+
+  Need { kind, path, makes_folders }
 }

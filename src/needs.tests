@@ -1,6 +1,9 @@
 test "needs are read in order, past comments and blank lines" {
-  expect parse("\u{feff}# Receipts\nsurvive /data/a#1  # kept\r\n\n  erase '/tmp/my scans/'")
-    == [Need { kind: :survive, path: "/data/a#1" }, Need { kind: :erase, path: "/tmp/my scans/" }]
+  expect parse("\u{feff}# Receipts\nsurvive /data/a#1  # kept\r\n\n  erase '/tmp/my scans/' mkdir")
+    == [
+      Need { kind: :survive, path: "/data/a#1" },
+      Need { kind: :erase, path: "/tmp/my scans/", makes_folders: true },
+    ]
 }
 
 test "a path that isn't UTF-8 keeps its bytes" {
@@ -15,6 +18,8 @@ test "a mistake is reported with its line" {
   expect parse("erase '/a") fails BadLine { number: 1, mistake: :bad_quoting }
   expect parse(concat(["erase /a", [0]])) fails BadLine { number: 1, mistake: :zero_byte }
   expect parse("erase /my scans") fails BadLine { number: 1, mistake: :extra_words }
+  expect parse("erase /a mkdir b") fails BadLine { number: 1, mistake: :extra_words }
+  expect parse("read /a mkdir") fails BadLine { number: 1, mistake: :mkdir_to_read }
 }
 
 test "any bytes give absolute paths or a mistake" (kind: Kind, rest: List<u8>) {

@@ -36,6 +36,7 @@ fn reason(fault: Fault) -> Text {
     :read_only => "the write fails, because the area is read-only"
     :wiped => "what's written vanishes at restart"
     :kept => "what's written is kept, and has to be erased"
+    :moved(from) => "the path no longer leads to what was written at {shown(path_of(from))}"
   }
 }
 
@@ -55,7 +56,8 @@ pub fn of_unattached(kiosk: Kiosk, failure: Unattached) -> Text {
 
 fn of_route(kiosk: Kiosk, route: Route) -> Text {
   links = route.hops.map(hop => "        link {located(kiosk, hop.link)} -> {shown(hop.target)}\n")
-  links.join("") + "        ends at {located(kiosk, route.place)}\n"
+  folders = route.made.map(folder => "        makes {located(kiosk, folder)}\n")
+  (links + folders).join("") + "        ends at {located(kiosk, route.place)}\n"
 }
 
 // Groups the entries by the attachment point that hides them, and names each as it's staged.

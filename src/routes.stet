@@ -1,6 +1,6 @@
 // Resolves a path in the imagined kiosk, one name at a time, as Linux does (path_resolution(7)).
 import system
-import ./kiosk { Kiosk, Start }
+import ./kiosk { Kiosk, Start, Storage }
 import ./tree { Entry, Place }
 
 // These are Linux's own limits: MAXSYMLINKS, NAME_MAX, and PATH_MAX less its closing zero.
@@ -12,6 +12,8 @@ pub data Hop { link: Place, target: Text }
 
 pub table Obstacle | description: Str {
   missing_folder   | "this folder isn't there"
+  missing_target   | "a link leads to this missing folder, and mkdir doesn't make a link's target"
+  read_only        | "this folder can't be made, because the area is read-only"
   not_folder       | "this isn't a folder"
   too_many_links   | "too many links, or a loop of them"
   name_too_long    | "this name is too long"
@@ -21,20 +23,29 @@ pub table Obstacle | description: Str {
 // `vacant` means that the last name isn't there but its folder is, so a write would create it.
 pub type End = found(Entry) | vacant | blocked(Obstacle)
 
-// `hops` are the links that were followed, in order, and `place` is where the route ended.
-pub data Route { hops: List<Hop>, place: Place, end: End }
+// `hops` are the links that were followed, and `made` the folders that were made on the way, both
+// in order. `place` is where the route ended.
+pub data Route { hops: List<Hop>, made: List<Place>, place: Place, end: End }
 
-// Follows a path from the kiosk's root, including a link in its last name.
-pub fn follow(kiosk: Kiosk, start: Start, path: Str) -> Route uses nothing {
+// Follows a path from the kiosk's root, including a link in its last name. With `makes_folders`,
+// the folders that the path itself names are made if they're missing, as by `mkdir -p`.
+pub fn follow(kiosk: Kiosk, start: Start, path: Str, makes_folders: Bool = false) -> Route
+    uses nothing {
   if byte_count(path) > max_path_bytes {
-    return Route { hops: [], place: [], end: :blocked(:path_too_long) }
+    return Route { hops: [], made: [], place: [], end: :blocked(:path_too_long) }
   }
 
-  follow_from(kiosk, start, [], path)
+  follow_from(kiosk, start, [], path, makes_folders)
 }
 
 // Follows a path that's relative to `folder`.
-pub fn follow_from(kiosk: Kiosk, start: Start, folder: Place, path: Str) -> Route uses nothing {
+pub fn follow_from(
+  kiosk: Kiosk,
+  start: Start,
+  folder: Place,
+  path: Str,
+  makes_folders: Bool = false,
+) -> Route uses nothing {
   claim terminates
   claim result.hops.size <= max_links
 
@@ -45,8 +56,14 @@ pub fn follow_from(kiosk: Kiosk, start: Start, folder: Place, path: Str) -> Rout
   claim if result.end is :found(entry) { entry is not :link(_) }
   claim if result.end is :vacant { kiosk.entry_at(result.place, start) is none }
 
-  var place = folder, hops = List<Hop>(), pending = names_last_first(path)
+  var place = folder, hops = List<Hop>(), made = List<Place>()
+
+  // The first `own_count` pending names are the path's own, and the rest came from links.
+  var pending = names_last_first(path), own_count = pending.size
   while pending.pop() is some(name) {
+    is_from_link = pending.size >= own_count
+    own_count = min(own_count, pending.size)
+
     // An empty name comes from a doubled or a final slash. It stays pending like any other, so what
     // comes before a final slash has to be a folder.
     if name == "" or name == "." { continue }
@@ -57,35 +74,39 @@ pub fn follow_from(kiosk: Kiosk, start: Start, folder: Place, path: Str) -> Rout
 
     place.push(name)
     if byte_count(name) > max_name_bytes {
-      return Route { hops, place, end: :blocked(:name_too_long) }
+      return Route { hops, made, place, end: :blocked(:name_too_long) }
     }
 
-    is_last = pending.is_empty()
-    entry = kiosk.entry_at(place, start) else return Route {
-      hops,
-      place,
-      end: if is_last { :vacant } else { :blocked(:missing_folder) },
-    }
-
-    match entry {
-      :folder => {}
-      :file | :special => {
-        return Route {
-          hops,
-          place,
-          end: if is_last { :found(entry) } else { :blocked(:not_folder) },
+    match kiosk.entry_at(place, start) {
+      some(:folder) => {}
+      some(:link(target)) => {
+        if hops.size == max_links {
+          return Route { hops, made, place, end: :blocked(:too_many_links) }
         }
-      }
-      :link(target) => {
-        if hops.size == max_links { return Route { hops, place, end: :blocked(:too_many_links) } }
+
         hops.push(Hop { link: place, target })
         if target.starts_with("/") { place.clear() } else { _ = place.pop() }
         pending.append(names_last_first(target))
       }
+      some(entry) if pending.is_empty() => return Route { hops, made, place, end: :found(entry) }
+      some(_) => return Route { hops, made, place, end: :blocked(:not_folder) }
+      none if made.has(place) => {}
+      none if pending.is_empty() => return Route { hops, made, place, end: :vacant }
+      none => match obstacle_to_making(makes_folders, is_from_link, kiosk.storage_at(place)) {
+        some(obstacle) => return Route { hops, made, place, end: :blocked(obstacle) }
+        none => made.push(copy place)
+      }
     }
   }
 
-  Route { hops, place, end: :found(:folder) }
+  Route { hops, made, place, end: :found(:folder) }
+}
+
+table obstacle_to_making(makes_folders: Bool, is_from_link: Bool, storage: Storage) -> Obstacle? {
+  false | _     | _                       => :missing_folder
+  true  | true  | _                       => :missing_target
+  true  | false | :system                 => :read_only
+  true  | false | :persistent or :scratch => none
 }
 
 fn names_last_first(path: Str) -> List<Text> { path.split('/').map(name => Text(name)).reversed() }

@@ -13,6 +13,7 @@ test "links are followed across areas, and each is recorded" {
       Hop { link: place("/var/log"), target: "/data/log" },
       Hop { link: place("/data/log"), target: "../tmp" },
     ],
+    made: [],
     place: place("/tmp/a"),
     end: :found(:file),
   }
@@ -64,4 +65,16 @@ test "names and paths have Linux's limits, in bytes" {
   expect ending(kiosk, "/" + system.decode_file_name([0xff; 255])).1 == :vacant
   expect ending(kiosk, "/".repeat(4095)).1 == :found(:folder)
   expect ending(kiosk, "/".repeat(4096)).1 == :blocked(:path_too_long)
+}
+
+test "mkdir makes the path's own folders, where the area can be written" {
+  kiosk = sample(system: ["scans -> /tmp", "cache -> /tmp/cache"])
+  route = follow(kiosk, :restart, "/scans/a/b/file", makes_folders: true)
+  expect route.made == [place("/tmp/a"), place("/tmp/a/b")] and route.end == :vacant
+  expect follow(kiosk, :restart, "/tmp/a/", makes_folders: true).end == :found(:folder)
+  expect follow(kiosk, :restart, "/var/a", makes_folders: true).end == :blocked(:read_only)
+  expect follow(kiosk, :restart, "/cache/a", makes_folders: true).end == :blocked(:missing_target)
+
+  // A link can lead to a folder that the same path has just made.
+  expect follow(kiosk, :restart, "/tmp/cache/../../cache/a", makes_folders: true).end == :vacant
 }

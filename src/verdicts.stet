@@ -2,6 +2,7 @@
 import ./kiosk { Kiosk, Start, Storage }
 import ./needs { Kind, Need }
 import ./routes { Obstacle, Route }
+import ./tree { Place }
 
 pub type Fault =
   | blocked(Obstacle)
@@ -11,6 +12,7 @@ pub type Fault =
   | read_only
   | wiped
   | kept
+  | moved(from: Place)  // The path no longer leads to what was written before the restart.
 
 pub data Finding { start: Start, route: Route, fault: Fault }
 
@@ -20,7 +22,21 @@ pub fn check(kiosk: Kiosk, need: Need) -> List<Finding> {
     every start: Start { meets(kiosk, need.kind, route_of(kiosk, need, start)) }
   }
 
-  check_at(kiosk, need, :first) + check_at(kiosk, need, :restart)
+  // What survives is found by the same path afterward.
+  claim if result.is_empty() and need.kind == :survive {
+    route_of(kiosk, need, :first).place == route_of(kiosk, need, :restart).place
+  }
+
+  findings = check_at(kiosk, need, :first) + check_at(kiosk, need, :restart)
+  if findings.is_empty() and need.kind == :survive {
+    before = route_of(kiosk, need, :first).place
+    route = route_of(kiosk, need, :restart)
+    if route.place != before {
+      return [Finding { start: :restart, route, fault: :moved(before) }]
+    }
+  }
+
+  findings
 }
 
 // The spec's words for each need.
@@ -36,7 +52,7 @@ spec fn meets(kiosk: Kiosk, kind: Kind, route: Route) -> Bool {
 }
 
 pub fn route_of(kiosk: Kiosk, need: Need, start: Start) -> Route {
-  routes.follow(kiosk, start, need.path)
+  routes.follow(kiosk, start, need.path, need.makes_folders)
 }
 
 fn check_at(kiosk: Kiosk, need: Need, start: Start) -> List<Finding> {

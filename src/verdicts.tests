@@ -1,4 +1,4 @@
-import ./samples { sample }
+import ./samples { place, sample }
 
 // Returns the faults of the need on this line, at the first start and after a restart.
 fn faults(kiosk: Kiosk, line: Str) -> (List<Fault>, List<Fault>) {
@@ -45,4 +45,16 @@ test "a path has to lead to the kind of thing that it names" {
   expect faults(kiosk, "survive /data/file/") == ([:blocked(:not_folder)], [:blocked(:not_folder)])
   expect faults(kiosk, "survive /data/pipe") == ([:special], [:special])
   expect faults(kiosk, "read /data/pipe") == ([], [])
+}
+
+test "mkdir brings back a folder in scratch space, but not a link" {
+  kiosk = sample(scratch: ["session/", "keep -> /data"])
+  expect faults(kiosk, "erase /tmp/session/a mkdir") == ([], [])
+  expect faults(kiosk, "survive /tmp/keep/a mkdir") == ([], [:wiped])
+}
+
+test "what survives has to be found by the same path after a restart" {
+  kiosk = sample(data: ["a/b/c/"], scratch: ["link -> /data/a/b/c"])
+  expect faults(kiosk, "survive /tmp/link/../../data/x mkdir")
+    == ([], [:moved(place("/data/a/data/x"))])
 }
