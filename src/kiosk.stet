@@ -11,6 +11,8 @@ pub type Start = first | restart
 pub data Area { storage: Storage, staged_at: Text, tree: Tree }
 pub data Attachment { point: Place, area: Area }
 
+fn Area.is_wiped(self, start: Start) -> Bool { start == :restart and @storage == :scratch }
+
 // The attachments are in the order in which they're made.
 pub type Kiosk { pub readonly attachments: List<Attachment> }
   claim @attachments.size > 0 and @attachments[0].point.is_empty()
@@ -51,8 +53,15 @@ pub fn Kiosk.entry_at(self, place: [Text], start: Start) -> Entry? {
 
   holder = @attachments[@holder_of(place)]
   below = place[holder.point.size..]
-  is_wiped = start == :restart and holder.area.storage == :scratch
-  if is_wiped and not below.is_empty() { return none }
+  if holder.area.is_wiped(start) and not below.is_empty() { return none }
 
   holder.area.tree.entry_at(below)
+}
+
+// Returns what the running kiosk has in a folder, or none if it has nothing.
+pub fn Kiosk.entries_in(self, folder: [Text], start: Start) -> read Map<Text, Entry>? {
+  holder = @attachments[@holder_of(folder)]
+  if holder.area.is_wiped(start) { return none }
+
+  holder.area.tree.folders.get(folder[holder.point.size..])
 }

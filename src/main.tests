@@ -47,6 +47,14 @@ test "the report has each need, the failing routes and what's hidden" with scena
   })
 }
 
+test "a route from inside a folder says where it starts" with scenarios {
+  with_staging(() => {
+    result = run_survey("survive /data/", "--persistent system / --scratch scratch /data/old")
+    expect result.exit_code == 1
+      and result.stdout.contains("at every start, through /data/old: what's written vanishes")
+  })
+}
+
 test "hidden files don't fail the survey" with scenarios {
   with_staging(() => {
     result = run_survey("erase /tmp/scan")

@@ -1,7 +1,7 @@
 // Words the survey's results for an engineer.
 import system
 import ./assembly { Hidden, Unattached }
-import ./kiosk { Kiosk }
+import ./kiosk { Kiosk, Start }
 import ./needs { Need }
 import ./routes { Route }
 import ./tree { path_of }
@@ -14,17 +14,29 @@ pub fn of_need(kiosk: Kiosk, need: Need, findings: [Finding]) -> Text {
     return "ok    {stated} -> {located(kiosk, verdicts.route_of(kiosk, need, :restart).place)}\n"
   }
 
-  var text = "FAIL  {stated}\n"
+  // A route that fails in the same way at both starts is shown once.
+  var starts_by_failure = Map<Text, List<Start>>()
   for finding in findings {
-    when = if finding.start == :first { "at the first start" } else { "after a restart" }
-    is_constant = findings.count(it => (it.route, it.fault) == (finding.route, finding.fault)) > 1
-    if is_constant and finding.start == :restart { continue }
+    starts_by_failure.get_or_insert(of_finding(kiosk, finding), []).push(finding.start)
+  }
 
-    text.add("      {if is_constant { "at every start" } else { when }}: {reason(finding.fault)}\n")
-    text.add(of_route(kiosk, finding.route))
+  var text = "FAIL  {stated}\n"
+  for failure, starts in starts_by_failure {
+    when = match starts {
+      [:first] => "at the first start"
+      [:restart] => "after a restart"
+      else => "at every start"
+    }
+
+    text.add("      {when}{failure}")
   }
 
   text
+}
+
+fn of_finding(kiosk: Kiosk, finding: Finding) -> Text {
+  via = if finding.via is some(place) { ", through {shown(path_of(place))}" } else { "" }
+  "{via}: {reason(finding.fault)}\n{of_route(kiosk, finding.route)}"
 }
 
 fn reason(fault: Fault) -> Text {

@@ -14,7 +14,8 @@ pub type Fault =
   | kept
   | moved(from: Place)  // The path no longer leads to what was written before the restart.
 
-pub data Finding { start: Start, route: Route, fault: Fault }
+// `via` is set if the route starts at something inside the need's folder, and not at its path.
+pub data Finding { start: Start, route: Route, fault: Fault, via: Place? = none }
 
 // Returns all that's wrong, so the need is met if there are no findings.
 pub fn check(kiosk: Kiosk, need: Need) -> List<Finding> {
@@ -58,11 +59,32 @@ pub fn route_of(kiosk: Kiosk, need: Need, start: Start) -> Route {
 fn check_at(kiosk: Kiosk, need: Need, start: Start) -> List<Finding> {
   route = route_of(kiosk, need, start)
   if fault_of(kiosk, need.kind, route) is some(fault) { return [Finding { start, route, fault }] }
-  if route.end == :found(:folder) and not need.path.ends_with("/") {
-    return [Finding { start, route, fault: :is_folder }]
+  if route.end != :found(:folder) { return [] }
+  if not need.path.ends_with("/") { return [Finding { start, route, fault: :is_folder }] }
+
+  check_contents(kiosk, need.kind, start, route.place)
+}
+
+// A folder's need holds for all that can be reached by going down from it, since a link or an
+// attachment point inside it can take a write to another area.
+fn check_contents(kiosk: Kiosk, kind: Kind, start: Start, top: Place) -> List<Finding> {
+  var findings = List<Finding>(), pending: List<Place> = [top], seen = Set.of(pending)
+  while pending.pop() is some(folder) {
+    entries = kiosk.entries_in(folder, start) else continue
+    for name, entry in entries {
+      if entry == :file { continue }  // A file is always in the same area as its folder.
+
+      route = routes.follow_from(kiosk, start, folder, name)
+      if fault_of(kiosk, kind, route) is some(fault) {
+        findings.push(Finding { start, route, fault, via: (copy folder) + [name] })
+      } else if route.end == :found(:folder) and not seen.has(route.place) {
+        seen.add(route.place)
+        pending.push(route.place)
+      }
+    }
   }
 
-  []
+  findings
 }
 
 fn fault_of(kiosk: Kiosk, kind: Kind, route: Route) -> Fault? {

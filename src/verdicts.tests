@@ -1,4 +1,4 @@
-import ./samples { place, sample }
+import ./samples { area, place, sample }
 
 // Returns the faults of the need on this line, at the first start and after a restart.
 fn faults(kiosk: Kiosk, line: Str) -> (List<Fault>, List<Fault>) {
@@ -57,4 +57,27 @@ test "what survives has to be found by the same path after a restart" {
   kiosk = sample(data: ["a/b/c/"], scratch: ["link -> /data/a/b/c"])
   expect faults(kiosk, "survive /tmp/link/../../data/x mkdir")
     == ([], [:moved(place("/data/a/data/x"))])
+}
+
+test "a folder fails if a link inside it leads to the wrong storage" {
+  kiosk = sample(data: ["app/next -> ../other", "other/cache -> /tmp"], scratch: [
+    "a/b/scans -> /data/scans",
+  ])
+
+  expect faults(kiosk, "erase /tmp/") == ([:kept], [])
+  expect faults(kiosk, "survive /data/app/") == ([:wiped], [:wiped])
+  expect faults(kiosk, "write /data/app/") == ([], [])
+  expect check(kiosk, Need { kind: :erase, path: "/tmp/" })[0].via == place("/tmp/a/b/scans")
+}
+
+test "a folder fails if another kind of area is attached inside it" {
+  var kiosk = sample(data: ["app/cache/"])
+  kiosk.attach(place("/data/app/cache"), area(:scratch, []))
+  expect faults(kiosk, "survive /data/app/") == ([:wiped], [:wiped])
+}
+
+test "links that go round in a folder are each checked once" {
+  kiosk = sample(data: ["a/up -> ..", "a/self -> .", "b -> a", "loop -> loop"])
+  expect faults(kiosk, "survive /data/a/")
+    == ([:blocked(:too_many_links)], [:blocked(:too_many_links)])
 }
