@@ -1,0 +1,47 @@
+#!/usr/bin/env python3
+"""Runs the built program, $PROGRAM, on a system as large as a desktop's, and on a very deep one."""
+import os, subprocess, sys, time
+
+FOLDERS = int(sys.argv[1]) if len(sys.argv) > 1 else 1000
+FILES_EACH, DEPTH = 100, 3000
+
+
+def survey(needs):
+    with open("needs", "w") as file:
+        file.write("\n".join(needs))
+    areas = "--system system / --persistent data /data --scratch scratch /tmp".split()
+    began = time.monotonic()
+    run = subprocess.run([os.environ["PROGRAM"], *areas, "needs"], capture_output=True, text=True)
+    print(f"{len(needs)} needs took {time.monotonic() - began:.1f} s")
+    assert run.returncode == 1, run.stderr
+    return run.stdout
+
+
+for folder in ["system/tmp", "data", "scratch"]:
+    os.makedirs(folder)
+needs = []
+for number in range(FOLDERS):
+    folder = f"/usr/share/package{number}"
+    os.makedirs(f"system{folder}")
+    os.makedirs(f"system/data/{number}")
+    os.symlink(f"../../../data/{number}", f"system{folder}/state")
+    for name in range(FILES_EACH):
+        os.mknod(f"system{folder}/{name}")
+        needs.append(f"read {folder}/{name}")
+    needs += [f"survive {folder}/state", f"erase {folder}/state"]
+
+report = survey(needs + ["read /"])
+assert report.count("there's nothing to read") == FOLDERS
+assert report.endswith(f"{len(needs) + 1:,} needs, {FOLDERS + 1:,} failed, {FOLDERS:,} hidden entries\n")
+
+# This link is further down than any one path can name.
+at = os.open("data", os.O_RDONLY)
+for _ in range(DEPTH):
+    os.mkdir("d", dir_fd=at)
+    above, at = at, os.open("d", os.O_RDONLY, dir_fd=at)
+    os.close(above)
+os.symlink("/tmp", "cache", dir_fd=at)
+try:
+    assert f"through /data{'/d' * DEPTH}/cache: what's written vanishes" in survey(["survive /data/"])
+finally:
+    subprocess.run(["rm", "-rf", "data"], check=True)
