@@ -30,6 +30,14 @@ pub data Hidden { staged_in: Size, cover: Size, below: Place, entry: Entry }
 
 // Lists all that's staged where another area is attached over it.
 pub fn hidden_entries(kiosk: Kiosk) -> List<Hidden> {
+  claim every staged_in, attachment in kiosk.attachments {
+    every folder, entries in attachment.area.tree.folders {
+      if is_covered(kiosk, staged_in, folder) {
+        every name, _ in entries { lists(result, staged_in, folder, name) }
+      }
+    }
+  }
+
   var hidden = List<Hidden>()
   for staged_in, attachment in kiosk.attachments {
     for folder, entries in attachment.area.tree.folders {
@@ -42,4 +50,21 @@ pub fn hidden_entries(kiosk: Kiosk) -> List<Hidden> {
   }
 
   hidden
+}
+
+// A later area is attached at this folder of an earlier one, or above it.
+spec fn is_covered(kiosk: Kiosk, staged_in: Int, folder: [Text]) -> Bool {
+  staged_in >= 0 and any later in staged_in + 1..kiosk.attachments.size {
+    is_within(kiosk.attachments[staged_in].point + folder, kiosk.attachments[later].point)
+  }
+}
+
+spec fn is_within(place: [Text], point: [Text]) -> Bool {
+  point.size <= place.size and place[..point.size] == point
+}
+
+spec fn lists(hidden: [Hidden], staged_in: Int, folder: [Text], name: Text) -> Bool {
+  any item in hidden {
+    item.staged_in == staged_in and item.below == folder + [name]
+  }
 }

@@ -46,6 +46,12 @@ pub fn Kiosk.is_attachment_point(self, place: [Text]) -> Bool {
 
 // Returns what the running kiosk has at a place. Follows no link.
 pub fn Kiosk.entry_at(self, place: [Text], start: Start) -> Entry? {
+  // Only the area that holds the place can supply it, so nothing beneath an attachment point shows.
+  claim if result is not none {
+    top = @attachments[@holder_of(place)]
+    result == top.area.tree.entry_at(place[top.point.size..])
+  }
+
   // After a restart, scratch space has nothing but its own top folder.
   claim if start == :restart and @storage_at(place) == :scratch and result is some(entry) {
     entry == :folder and @is_attachment_point(place)

@@ -54,13 +54,29 @@ pub fn follow_from(
 
   // The route ends at what's really there, and never at a link that it should have followed.
   claim if result.end is :found(entry) { entry is not :link(_) }
+  claim if result.end is :found(entry) and entry != :folder {
+    kiosk.entry_at(result.place, start) == entry
+  }
+
   claim if result.end is :vacant { kiosk.entry_at(result.place, start) is none }
+
+  // It ends at a place below the kiosk's root, with no parent step or link left on the way there.
+  claim if is_plain(folder) { is_plain(result.place) }
+  claim if is_reachable(kiosk, start, [], folder) {
+    folder_size = result.place.size - if result.end == :found(:folder) { 0 } else { 1 }
+    folder_size >= 0 and is_reachable(kiosk, start, result.made, result.place[..folder_size])
+  }
 
   var place = folder, hops = List<Hop>(), made = List<Place>()
 
   // The first `own_count` pending names are the path's own, and the rest came from links.
   var pending = names_last_first(path), own_count = pending.size
   while pending.pop() is some(name) {
+    decreases (max_links - hops.size, pending.size)
+    invariant hops.size <= max_links
+    invariant if is_plain(folder) { is_plain(place) }
+    invariant if is_reachable(kiosk, start, [], folder) { is_reachable(kiosk, start, made, place) }
+
     is_from_link = pending.size >= own_count
     own_count = min(own_count, pending.size)
 
@@ -100,6 +116,17 @@ pub fn follow_from(
   }
 
   Route { hops, made, place, end: :found(:folder) }
+}
+
+spec fn is_plain(place: [Text]) -> Bool {
+  every name in place { name != "" and name != "." and name != ".." }
+}
+
+// Each step down to the place is a folder that the kiosk has, or one that was made.
+spec fn is_reachable(kiosk: Kiosk, start: Start, made: [Place], place: [Text]) -> Bool {
+  every depth in 1..=place.size {
+    kiosk.entry_at(place[..depth], start) == :folder or made.has(place[..depth])
+  }
 }
 
 table obstacle_to_making(makes_folders: Bool, is_from_link: Bool, storage: Storage) -> Obstacle? {

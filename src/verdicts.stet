@@ -23,6 +23,22 @@ pub fn check(kiosk: Kiosk, need: Need) -> List<Finding> {
     every start: Start { meets(kiosk, need.kind, route_of(kiosk, need, start)) }
   }
 
+  // Passenger data never passes if it would land in persistent storage.
+  claim every start: Start {
+    lands_in = kiosk.storage_at(route_of(kiosk, need, start).place)
+    if need.kind == :erase and lands_in == :persistent { not result.is_empty() }
+  }
+
+  // A file that's in the right storage, and at the same place at both starts, always passes.
+  claim {
+    before = route_of(kiosk, need, :first)
+    after = route_of(kiosk, need, :restart)
+    is_file = before.end is :vacant | :found(:file) and after.end is :vacant | :found(:file)
+    if is_file and before.place == after.place {
+      result.is_empty() == (meets(kiosk, need.kind, before) and meets(kiosk, need.kind, after))
+    }
+  }
+
   // What survives is found by the same path afterward.
   claim if result.is_empty() and need.kind == :survive {
     route_of(kiosk, need, :first).place == route_of(kiosk, need, :restart).place
