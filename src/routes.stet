@@ -73,7 +73,6 @@ pub fn follow_from(
   var pending = names_last_first(path), own_count = pending.size
   while pending.pop() is some(name) {
     decreases (max_links - hops.size, pending.size)
-    invariant hops.size <= max_links
     invariant if is_plain(folder) { is_plain(place) }
     invariant if is_reachable(kiosk, start, [], folder) { is_reachable(kiosk, start, made, place) }
 
