@@ -8,6 +8,9 @@
   what's staged in scratch space is absent. So an attachment point has to be a folder that's there
   after a restart, and no area can be attached inside scratch space.
 - **Does the application make its own folders?** It's taken not to, unless its need says `mkdir`.
+- **Does a write follow a link in its last name?** It's taken to, as `open` does. An application
+  that saves by renaming a new file over the old one replaces the link instead, so give that file's
+  folder a need too.
 - **Are hidden files a failure?** They're listed, but don't change the exit code.
 
 ## Rules that must always hold
@@ -19,3 +22,19 @@
 4. Nothing that's staged in scratch space is there after a restart.
 5. Every file beneath an attachment point is listed as hidden, and no path leads to one.
 6. The survey always ends, whatever loops the links make, and changes nothing on the build computer.
+
+## Other rules
+- If an area can't be attached, only that is reported, since the kiosk wouldn't start as planned.
+- If any staged folder can't be read, there's no report, even if no path goes through it.
+- Each need is judged alone. What one need writes or makes isn't there for another.
+- A write to a device, a named pipe or a socket fails its need, as its data could go anywhere.
+- /dev, /proc and /sys have only what's staged there.
+- A path has no wildcards or variables. A name can have 255 bytes and a path 4,095, as on Linux.
+- Each area is a separate copy of all that's in its staged folder, even if another area is staged
+  inside it or in the same folder, or the build computer has something mounted there.
+- A staged folder that the command line names may be a link. No link inside it is followed on the
+  build computer.
+- A need that's met shows where its path lands after a restart.
+- Hidden entries include folders and links, and are named as they're staged.
+- In the report, a backslash is doubled, and control characters and bytes that aren't UTF-8 are
+  written as `\xNN`.

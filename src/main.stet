@@ -12,8 +12,8 @@ import ./staging
 import ./verdicts
 
 // Predicts which of a kiosk's writes fail or vanish at restart. Areas are attached in the order
-// given, starting with the one at /. Each line of NEEDS is survive, erase, write or read, and a
-// path.
+// given, starting with the one at /. Each line of NEEDS is survive, erase, write or read, then a
+// path (ending in / for a folder), and then mkdir if the application makes the path's folders.
 data Options { areas: List<AreaOption>, needs: cli.File }
   where areas.first()?.point() == "/", "the first area has to be attached at /"
 
