@@ -67,7 +67,9 @@ pub fn of_unattached(kiosk: Kiosk, failure: Unattached) -> Text {
 }
 
 fn of_route(kiosk: Kiosk, route: Route) -> Text {
-  links = route.hops.map(hop => "        link {located(kiosk, hop.link)} -> {shown(hop.target)}\n")
+  // A loop goes round until the limit, so each of its links is shown just once.
+  hops = if route.end == :blocked(:too_many_links) { Set.of(route.hops).keys() } else { route.hops }
+  links = hops.map(hop => "        link {located(kiosk, hop.link)} -> {shown(hop.target)}\n")
   folders = route.made.map(folder => "        makes {located(kiosk, folder)}\n")
   (links + folders).join("") + "        ends at {located(kiosk, route.place)}\n"
 }
