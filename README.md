@@ -80,8 +80,8 @@ Proved, for every kiosk and path:
 - After a restart, looking up a place in scratch space finds nothing but the area's own top folder.
 - A need passes only if its route ends in the right storage at both starts. So an `erase` path whose
   route ends in persistent storage never passes, and a `survive` path that passes ends at the same
-  place both times. A file whose route ends at the same place both times, in the right storage, does
-  pass.
+  place both times. A write does pass if its route reaches a file, or a free name for one, in the
+  right storage and at the same place both times.
 - Each entry that's staged beneath a later attachment point is in the list of hidden ones, and
   looking up a place there finds only what the covering area has.
 
