@@ -1,4 +1,5 @@
 // The imagined machine: which area holds each place, and what's there at each start.
+import ./model
 import ./tree { Entry, Place, Tree }
 
 // The system is read-only, and scratch space is wiped at each restart.
@@ -27,6 +28,7 @@ pub fn Kiosk.attach(edit self, take point: Place, take area: Area) {
 
 // Returns the position of the attachment that holds a place: the last one made at or above it.
 pub fn Kiosk.holder_of(self, place: [Text]) -> Size {
+  claim result == model.holder(self, place)
   claim result < @attachments.size and place.starts_with(@attachments[result].point)
   claim every later in result + 1..@attachments.size {
     not place.starts_with(@attachments[later].point)
@@ -37,6 +39,8 @@ pub fn Kiosk.holder_of(self, place: [Text]) -> Size {
 }
 
 pub fn Kiosk.storage_at(self, place: [Text]) -> Storage {
+  claim result == model.storage(self, place)
+
   @attachments[@holder_of(place)].area.storage
 }
 
@@ -46,6 +50,8 @@ pub fn Kiosk.is_attachment_point(self, place: [Text]) -> Bool {
 
 // Returns what the running kiosk has at a place. Follows no link.
 pub fn Kiosk.entry_at(self, place: [Text], start: Start) -> Entry? {
+  claim result == model.entry(self, start, place)
+
   // Only the area that holds the place can supply it, so nothing beneath an attachment point shows.
   claim if result is not none {
     top = @attachments[@holder_of(place)]
@@ -66,6 +72,19 @@ pub fn Kiosk.entry_at(self, place: [Text], start: Start) -> Entry? {
 
 // Returns what the running kiosk has in a folder, or none if it has nothing.
 pub fn Kiosk.entries_in(self, folder: [Text], start: Start) -> read Map<Text, Entry>? {
+  // After a restart, no folder in scratch space has anything in it.
+  claim if start == :restart and model.storage(self, folder) == :scratch { result is none }
+
+  // It lists just what a lookup finds, but an attachment point is listed as it's staged.
+  claim every name: Text {
+    if model.holder(self, folder + [name]) == model.holder(self, folder) {
+      match result {
+        some(entries) => entries.get(name) == model.entry(self, start, folder + [name])
+        none => model.entry(self, start, folder + [name]) is none
+      }
+    }
+  }
+
   holder = @attachments[@holder_of(folder)]
   if holder.area.is_wiped(start) { return none }
 
