@@ -1,14 +1,19 @@
 // What the running kiosk would do, in the terms that the claims use. None of this is built, and it
 // calls none of the code that it judges, so that one slip can't change both.
+import system
 import ./kiosk { Kiosk, Start, Storage }
+import ./routes { End, Route }
 import ./tree { Entry, Tree }
 
-pub spec fn is_within(place: [Text], point: [Text]) -> Bool {
+// A proof takes a text as its bytes.
+pub type Name = List<u8>
+
+pub spec fn is_within(place: [Name], point: [Name]) -> Bool {
   point.size <= place.size and place[..point.size] == point
 }
 
 // The position of the last area that was attached at or above a place.
-pub spec fn holder(kiosk: Kiosk, place: [Text]) -> Int {
+pub spec fn holder(kiosk: Kiosk, place: [Name]) -> Int {
   claim 0 <= result < kiosk.attachments.size and is_within(place, kiosk.attachments[result].point)
   claim every later in result + 1..kiosk.attachments.size {
     not is_within(place, kiosk.attachments[later].point)
@@ -17,12 +22,12 @@ pub spec fn holder(kiosk: Kiosk, place: [Text]) -> Int {
   kiosk.attachments.find_last_where(attachment => is_within(place, attachment.point)) else 0
 }
 
-pub spec fn storage(kiosk: Kiosk, place: [Text]) -> Storage {
+pub spec fn storage(kiosk: Kiosk, place: [Name]) -> Storage {
   kiosk.attachments[holder(kiosk, place)].area.storage
 }
 
 // What's at a place, without following a link. An attachment point shows its area's top folder.
-pub spec fn entry(kiosk: Kiosk, start: Start, place: [Text]) -> Entry? {
+pub spec fn entry(kiosk: Kiosk, start: Start, place: [Name]) -> Entry? {
   attachment = kiosk.attachments[holder(kiosk, place)]
   if place.size == attachment.point.size { return :folder }
   if start == :restart and attachment.area.storage == :scratch { return none }
@@ -30,7 +35,112 @@ pub spec fn entry(kiosk: Kiosk, start: Start, place: [Text]) -> Entry? {
   staged(attachment.area.tree, place[attachment.point.size..place.size - 1], place[place.size - 1])
 }
 
-pub spec fn staged(tree: Tree, folder: [Text], name: Text) -> Entry? {
-  entries = try tree.folders.get(folder)
-  try entries.get(name)
+pub spec fn staged(tree: Tree, folder: [Name], name: Name) -> Entry? {
+  entries = try tree.folders.entry_list().first_where(it => it.key == folder)
+  (try entries.value.entry_list().first_where(it => it.key == name)).value
+}
+
+// How far a path has got. `names` are still to be followed, and the first `linked_count` of them
+// came from links. `made` are the folders that it has made, in order.
+pub spec data Walk {
+  place: List<Name>,
+  names: List<Name>,
+  linked_count: Int = 0,
+  link_count: Int = 0,
+  made: List<List<Name>> = [],
+  end: End = :found(:folder),
+}
+
+// Where a whole path leads. The limits here and in `step` are Linux's own, and not the code's.
+pub spec fn landing(kiosk: Kiosk, start: Start, path: [u8], makes_folders: Bool) -> Walk {
+  if size_on_disk(path) > 4095 {
+    return Walk { place: [], names: [], end: :blocked(:path_too_long) }
+  }
+
+  finish(kiosk, start, makes_folders, Walk { place: [], names: path.parts('/') })
+}
+
+pub spec fn finish(kiosk: Kiosk, start: Start, makes_folders: Bool, walk: Walk) -> Walk {
+  decreases (max(40 - walk.link_count, 0), walk.names.size)
+
+  if walk.names.size == 0 { return walk }
+  finish(kiosk, start, makes_folders, step(kiosk, start, makes_folders, walk))
+}
+
+// Follows the next name, as POSIX's "Pathname Resolution" says to.
+pub spec fn step(kiosk: Kiosk, start: Start, makes_folders: Bool, walk: Walk) -> Walk {
+  name = walk.names.first() else return walk
+  here = Walk { ..walk, names: walk.names[1..], linked_count: max(walk.linked_count - 1, 0) }
+  if name == "" or name == "." { return here }
+  if name == ".." {
+    return Walk { ..here, place: here.place[..max(here.place.size - 1, 0)] }
+  }
+
+  below = Walk { ..here, place: here.place + [name] }
+  is_last = here.names.size == 0
+  if size_on_disk(name) > 255 { return stopped(below, :blocked(:name_too_long)) }
+
+  match entry(kiosk, start, below.place) {
+    some(:folder) => below
+    some(:link(_)) if walk.link_count >= 40 => stopped(below, :blocked(:too_many_links))
+    some(:link(target)) => through_link(here, target)
+    some(leaf) if is_last => stopped(below, :found(leaf))
+    some(_) => stopped(below, :blocked(:not_folder))
+    none if walk.made.has(below.place) => below
+    none if is_last => stopped(below, :vacant)
+    none if not makes_folders => stopped(below, :blocked(:missing_folder))
+    none if walk.linked_count > 0 => stopped(below, :blocked(:missing_target))
+    none if storage(kiosk, below.place) == :system => stopped(below, :blocked(:read_only))
+    none => Walk { ..below, made: walk.made + [below.place] }
+  }
+}
+
+// A link's target takes its place among the names. An absolute one starts again from the kiosk's
+// root, and any other from the link's own folder.
+pub spec fn through_link(walk: Walk, target: [u8]) -> Walk {
+  Walk {
+    ..walk,
+    place: if target.starts_with("/") { [] } else { walk.place },
+    names: target.parts('/') + walk.names,
+    linked_count: target.parts('/').size + walk.linked_count,
+    link_count: walk.link_count + 1,
+  }
+}
+
+pub proof fn step_follows_link(
+  kiosk: Kiosk,
+  start: Start,
+  makes_folders: Bool,
+  walk: Walk,
+  target: Text,
+) {
+  require walk.names.size > 0, walk.link_count < 40
+
+  spec name = walk.names[0]
+
+  require name != "", name != ".", name != "..", size_on_disk(name) <= 255
+  require entry(kiosk, start, walk.place + [name]) == :link(target)
+
+  spec next = step(kiosk, start, makes_folders, walk)
+  claim next.place == if target.starts_with("/") { [] } else { walk.place }
+  claim next.names == target.parts('/') + walk.names[1..]
+  claim next.linked_count == target.parts('/').size + max(walk.linked_count - 1, 0)
+  claim next.link_count == walk.link_count + 1, next.made == walk.made, next.end == walk.end
+}
+
+pub spec fn stopped(walk: Walk, end: End) -> Walk {
+  Walk { ..walk, names: [], linked_count: 0, end }
+}
+
+// A proof's texts can be any bytes, and of any size, but the code's can't.
+pub spec fn size_on_disk(text: [u8]) -> Int {
+  if text.size <= 1 << 48 and is_utf8(text) { system.raw_name_bytes(text).size } else { text.size }
+}
+
+// A route that the code found says just what the model does.
+pub spec fn agrees(route: Route, expected: Walk) -> Bool {
+  route.place == expected.place
+    and route.end == expected.end
+    and route.hops.size == expected.link_count
+    and route.made == expected.made
 }

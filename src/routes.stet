@@ -1,6 +1,7 @@
 // Resolves a path in the imagined kiosk, one name at a time, as Linux does (path_resolution(7)).
 import system
 import ./kiosk { Kiosk, Start, Storage }
+import ./model { Walk }
 import ./tree { Entry, Place }
 
 // These are Linux's own limits: MAXSYMLINKS, NAME_MAX, and PATH_MAX less its closing zero.
@@ -31,6 +32,8 @@ pub data Route { hops: List<Hop>, made: List<Place>, place: Place, end: End }
 // the folders that the path itself names are made if they're missing, as by `mkdir -p`.
 pub fn follow(kiosk: Kiosk, start: Start, path: Str, makes_folders: Bool = false) -> Route
     uses nothing {
+  claim model.agrees(result, model.landing(kiosk, start, path, makes_folders))
+
   if byte_count(path) > max_path_bytes {
     return Route { hops: [], made: [], place: [], end: :blocked(:path_too_long) }
   }
@@ -46,6 +49,11 @@ pub fn follow_from(
   path: Str,
   makes_folders: Bool = false,
 ) -> Route uses nothing {
+  // The route is the one that the model takes.
+  spec expected =
+    model.finish(kiosk, start, makes_folders, Walk { place: folder, names: path.parts('/') })
+  claim model.agrees(result, expected)
+
   claim terminates
   claim result.hops.size <= max_links
 
@@ -71,10 +79,22 @@ pub fn follow_from(
 
   // The first `own_count` pending names are the path's own, and the rest came from links.
   var pending = names_last_first(path), own_count = pending.size
+
+  // The model takes a step for each name that's popped here.
+  spec var walk = Walk { place: folder, names: path.parts('/') }
   while pending.pop() is some(name) {
     decreases (max_links - hops.size, pending.size)
+    invariant model.finish(kiosk, start, makes_folders, walk) == expected
+    invariant walk.place == place and walk.made == made and walk.link_count == hops.size
+    invariant walk.names == pending.reversed() and walk.linked_count == pending.size - own_count
+    invariant walk.end == :found(:folder) and own_count <= pending.size
     invariant if is_plain(folder) { is_plain(place) }
     invariant if is_reachable(kiosk, start, [], folder) { is_reachable(kiosk, start, made, place) }
+
+    prove walk.names == [name] + pending.reversed()
+    prove walk.names[0] == name and walk.names[1..] == pending.reversed()
+    spec before = walk
+    spec walk = model.step(kiosk, start, makes_folders, walk)
 
     is_from_link = pending.size >= own_count
     own_count = min(own_count, pending.size)
@@ -88,6 +108,9 @@ pub fn follow_from(
     }
 
     place.push(name)
+    prove place == before.place + [name]
+    prove kiosk.entry_at(place, start) == model.entry(kiosk, start, before.place + [name])
+    prove byte_count(name) == model.size_on_disk(name)
     if byte_count(name) > max_name_bytes {
       return Route { hops, made, place, end: :blocked(:name_too_long) }
     }
@@ -99,9 +122,11 @@ pub fn follow_from(
           return Route { hops, made, place, end: :blocked(:too_many_links) }
         }
 
+        proof model.step_follows_link(kiosk, start, makes_folders, before, target)
         hops.push(Hop { link: place, target })
         if target.starts_with("/") { place.clear() } else { _ = place.pop() }
         pending.append(names_last_first(target))
+        prove pending.reversed() == target.parts('/') + before.names[1..]
       }
       some(entry) if pending.is_empty() => return Route { hops, made, place, end: :found(entry) }
       some(_) => return Route { hops, made, place, end: :blocked(:not_folder) }
@@ -135,7 +160,11 @@ table obstacle_to_making(makes_folders: Bool, is_from_link: Bool, storage: Stora
   true  | false | :persistent or :scratch => none
 }
 
-fn names_last_first(path: Str) -> List<Text> { path.split('/').map(name => Text(name)).reversed() }
+fn names_last_first(path: Str) -> List<Text> {
+  claim result.reversed() == path.parts('/')
+
+  path.split('/').map(name => Text(name)).reversed()
+}
 
 // A byte that isn't UTF-8 takes four in a name's text, but only one on the disk.
 fn byte_count(text: Str) -> Size { system.raw_name_bytes(text).size }
