@@ -34,6 +34,18 @@ pub fn follow(kiosk: Kiosk, start: Start, path: Str, makes_folders: Bool = false
     uses nothing {
   claim model.agrees(result, model.landing(kiosk, start, path, makes_folders))
 
+  // It makes folders only when it's asked to, never in a read-only area or over what's there.
+  claim every folder in result.made { may_make(kiosk, start, makes_folders, folder) }
+
+  // After a restart, it follows no link in scratch space, and finds nothing that was staged there.
+  claim if start == :restart {
+    every hop in result.hops { model.storage(kiosk, hop.link) != :scratch }
+  }
+
+  claim if start == :restart and result.end is :found(entry) and entry != :folder {
+    model.storage(kiosk, result.place) != :scratch
+  }
+
   if byte_count(path) > max_path_bytes {
     return Route { hops: [], made: [], place: [], end: :blocked(:path_too_long) }
   }
@@ -56,6 +68,7 @@ pub fn follow_from(
 
   claim terminates
   claim result.hops.size <= max_links
+  claim every each in result.made { may_make(kiosk, start, makes_folders, each) }
 
   // Each link that was followed is one that the kiosk has at this start.
   claim every hop in result.hops { kiosk.entry_at(hop.link, start) == :link(hop.target) }
@@ -140,6 +153,12 @@ pub fn follow_from(
   }
 
   Route { hops, made, place, end: :found(:folder) }
+}
+
+spec fn may_make(kiosk: Kiosk, start: Start, makes_folders: Bool, folder: [Text]) -> Bool {
+  makes_folders
+    and model.storage(kiosk, folder) != :system
+    and model.entry(kiosk, start, folder) is none
 }
 
 spec fn is_plain(place: [Text]) -> Bool {
