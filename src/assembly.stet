@@ -1,5 +1,6 @@
 // Attaches areas as the kiosk does when it starts, and finds what they hide.
 import ./kiosk { Area, Kiosk }
+import ./model { is_within }
 import ./routes { Route }
 import ./tree { Entry, Place }
 
@@ -10,12 +11,27 @@ pub data Unattached { point: Text, staged_at: Text, route: Route, refusal: Refus
 // Attaches an area at the folder that `point` leads to. That has to work at every start, so it's
 // resolved without what's staged in scratch space.
 pub fn attach(edit kiosk: Kiosk, point: Str, take area: Area) {
+  spec target = model.landing(old kiosk, :restart, point, false)
+  claim succeeds == (target.end == :found(:folder) and not covers_an_area(old kiosk, target.place))
+  claim if fails { identical(kiosk, old kiosk) }
+  claim if succeeds {
+    count = (old kiosk).attachments.size
+    kiosk.attachments.size == count + 1
+      and identical(kiosk.attachments[..count], (old kiosk).attachments)
+      and kiosk.attachments[count].point == target.place
+      and identical(kiosk.attachments[count].area, area)
+  }
+
   route = routes.follow(kiosk, :restart, point)
   if refusal_of(kiosk, route) is some(refusal) {
     fail Unattached { point, staged_at: area.staged_at, route, refusal }
   }
 
   kiosk.attach(route.place, area)
+}
+
+spec fn covers_an_area(kiosk: Kiosk, place: [model.Name]) -> Bool {
+  any earlier in kiosk.attachments { is_within(earlier.point, place) }
 }
 
 fn refusal_of(kiosk: Kiosk, route: Route) -> Refusal? {
@@ -57,10 +73,6 @@ spec fn is_covered(kiosk: Kiosk, staged_in: Int, folder: [Text]) -> Bool {
   staged_in >= 0 and any later in staged_in + 1..kiosk.attachments.size {
     is_within(kiosk.attachments[staged_in].point + folder, kiosk.attachments[later].point)
   }
-}
-
-spec fn is_within(place: [Text], point: [Text]) -> Bool {
-  point.size <= place.size and place[..point.size] == point
 }
 
 spec fn lists(hidden: [Hidden], staged_in: Int, folder: [Text], name: Text) -> Bool {

@@ -18,11 +18,18 @@ fn Area.is_wiped(self, start: Start) -> Bool { start == :restart and @storage ==
 pub type Kiosk { pub readonly attachments: List<Attachment> }
   claim @attachments.size > 0 and @attachments[0].point.is_empty()
 
+  // Each later area is attached at a folder that's there at every start.
+  claim every at in 1..@attachments.size { model.is_listed_folder(self, @attachments[at].point) }
+
 pub fn Kiosk.new(take root: Area) -> Kiosk {
   Kiosk { attachments: [Attachment { point: [], area: root }] }
 }
 
 pub fn Kiosk.attach(edit self, take point: Place, take area: Area) {
+  proved require model.entry(self, :restart, point) == :folder
+  proved require every earlier in @attachments { not model.is_within(earlier.point, point) }
+  claim identical(@attachments, old @attachments + [Attachment { point, area }])
+
   @attachments.push(Attachment { point, area })
 }
 
@@ -75,14 +82,12 @@ pub fn Kiosk.entries_in(self, folder: [Text], start: Start) -> read Map<Text, En
   // After a restart, no folder in scratch space has anything in it.
   claim if start == :restart and model.storage(self, folder) == :scratch { result is none }
 
-  // It lists just what a lookup finds, but an attachment point is listed as it's staged.
-  claim every name: Text {
-    if model.holder(self, folder + [name]) == model.holder(self, folder) {
-      match result {
-        some(entries) => entries.get(name) == model.entry(self, start, folder + [name])
-        none => model.entry(self, start, folder + [name]) is none
-      }
-    }
+  // It lists just what a lookup finds, including attachment points.
+  claim every name: model.Name {
+    listed = if result is some(entries) { model.named(entries, name) } else { none }
+    listed == model.entry(self, start, folder + [name])
+  } by {
+    model.listed_is_entry(self, start, folder, name)
   }
 
   holder = @attachments[@holder_of(folder)]

@@ -35,9 +35,44 @@ pub spec fn entry(kiosk: Kiosk, start: Start, place: [Name]) -> Entry? {
   staged(attachment.area.tree, place[attachment.point.size..place.size - 1], place[place.size - 1])
 }
 
+// What a folder's own area lists in it under a name, even if another area is attached there.
+pub spec fn listed(kiosk: Kiosk, start: Start, folder: [Name], name: Name) -> Entry? {
+  attachment = kiosk.attachments[holder(kiosk, folder)]
+  if start == :restart and attachment.area.storage == :scratch { return none }
+
+  staged(attachment.area.tree, folder[attachment.point.size..], name)
+}
+
+pub spec fn is_listed_folder(kiosk: Kiosk, place: [Name]) -> Bool {
+  place.size > 0
+    and listed(kiosk, :restart, place[..place.size - 1], place[place.size - 1]) == :folder
+}
+
+pub proof fn listed_is_entry(kiosk: Kiosk, start: Start, folder: [Name], name: Name) {
+  claim listed(kiosk, start, folder, name) == entry(kiosk, start, folder + [name])
+  claim if entry(kiosk, start, folder + [name]) != :folder {
+    holder(kiosk, folder + [name]) == holder(kiosk, folder)
+  }
+
+  place = folder + [name]
+  point = kiosk.attachments[holder(kiosk, place)].point
+  prove place[..place.size - 1] == folder
+  if point.size == place.size {
+    prove point == place and is_listed_folder(kiosk, point)
+  } else {
+    prove is_within(folder, point)
+    prove is_within(place, kiosk.attachments[holder(kiosk, folder)].point)
+    prove holder(kiosk, place) == holder(kiosk, folder)
+  }
+}
+
 pub spec fn staged(tree: Tree, folder: [Name], name: Name) -> Entry? {
   entries = try tree.folders.entry_list().first_where(it => it.key == folder)
-  (try entries.value.entry_list().first_where(it => it.key == name)).value
+  named(entries.value, name)
+}
+
+pub spec fn named(entries: Map<Text, Entry>, name: Name) -> Entry? {
+  (try entries.entry_list().first_where(it => it.key == name)).value
 }
 
 // How far a path has got. `names` are still to be followed, and the first `linked_count` of them
