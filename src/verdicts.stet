@@ -1,5 +1,9 @@
 // Checks a need against where its path leads, both at the first start and after a restart.
+part proofs/contents
+
 import ./kiosk { Kiosk, Start, Storage }
+import ./meaning
+import ./model { Name }
 import ./needs { Kind, Need }
 import ./routes { Obstacle, Route }
 import ./tree { Place }
@@ -19,6 +23,8 @@ pub data Finding { start: Start, route: Route, fault: Fault, via: Place? = none 
 
 // Returns all that's wrong, so the need is met if there are no findings.
 pub fn check(kiosk: Kiosk, need: Need) -> List<Finding> {
+  claim result.is_empty() == meaning.is_met(kiosk, need)
+
   claim if result.is_empty() {
     every start: Start { meets(kiosk, need.kind, route_of(kiosk, need, start)) }
   }
@@ -69,10 +75,14 @@ spec fn meets(kiosk: Kiosk, kind: Kind, route: Route) -> Bool {
 }
 
 pub fn route_of(kiosk: Kiosk, need: Need, start: Start) -> Route {
+  claim model.agrees(result, meaning.landing(kiosk, need, start))
+
   routes.follow(kiosk, start, need.path, need.makes_folders)
 }
 
 fn check_at(kiosk: Kiosk, need: Need, start: Start) -> List<Finding> {
+  claim result.is_empty() == meaning.is_met_at(kiosk, need, start)
+
   route = route_of(kiosk, need, start)
   if fault_of(kiosk, need.kind, route) is some(fault) { return [Finding { start, route, fault }] }
   if route.end != :found(:folder) { return [] }
@@ -84,22 +94,47 @@ fn check_at(kiosk: Kiosk, need: Need, start: Start) -> List<Finding> {
 // A folder's need holds for all that can be reached by going down from it, since a link or an
 // attachment point inside it can take a write to another area.
 fn check_contents(kiosk: Kiosk, kind: Kind, start: Start, top: Place) -> List<Finding> {
+  proved require meaning.allows(kind, model.storage(kiosk, top))
+  claim result.is_empty() == meaning.holds_throughout(kiosk, kind, start, top)
+
   var findings = List<Finding>(), pending: List<Place> = [top], seen = Set.of(pending)
+  spec var reached: List<List<Name>> = [top]
+  proof top_is_inside(kiosk, start, top)
   while pending.pop() is some(folder) {
+    invariant reached == seen.keys()
+    invariant is_on_course(kiosk, kind, start, top, reached, pending, findings.is_empty())
+
     entries = kiosk.entries_in(folder, start) else continue
     for name, entry in entries {
+      invariant reached == seen.keys()
+
+      spec open = pending + [folder]
+
+      invariant is_on_course(kiosk, kind, start, top, reached, open, findings.is_empty())
+      invariant if findings.is_empty() {
+        every done, _ in entries {
+          _rest.has(done) or is_cleared(kiosk, kind, start, reached, folder, done)
+        }
+      }
+
+      proof model.listed_is_entry(kiosk, start, folder, name)
+      prove model.entry(kiosk, start, folder + [name]) == entry
       if entry == :file { continue }  // A file is always in the same area as its folder.
 
       route = routes.follow_from(kiosk, start, folder, name)
       if fault_of(kiosk, kind, route) is some(fault) {
+        proof fault_is_real(kiosk, kind, start, top, folder, name)
         findings.push(Finding { start, route, fault, via: (copy folder) + [name] })
       } else if route.end == :found(:folder) and not seen.has(route.place) {
+        proof subfolder_is_inside(kiosk, start, top, folder, name, route.place)
+        spec reached = reached + [route.place]
         seen.add(route.place)
         pending.push(route.place)
       }
     }
   }
 
+  proof if findings.is_empty() { nothing_is_missed(kiosk, kind, start, top, reached) }
   findings
 }
 
