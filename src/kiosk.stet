@@ -82,6 +82,8 @@ pub fn Kiosk.entries_in(self, folder: [Text], start: Start) -> read Map<Text, En
   // After a restart, no folder in scratch space has anything in it.
   claim if start == :restart and model.storage(self, folder) == :scratch { result is none }
 
+  claim result is none or model.listings(self).has(folder)
+
   // It lists just what a lookup finds, including attachment points.
   claim every name: model.Name {
     listed = if result is some(entries) { model.named(entries, name) } else { none }

@@ -66,6 +66,11 @@ pub proof fn listed_is_entry(kiosk: Kiosk, start: Start, folder: [Name], name: N
   }
 }
 
+// Every place at which some area lists a folder's entries.
+pub spec fn listings(kiosk: Kiosk) -> [List<Name>] {
+  kiosk.attachments.flat_map(it => it.area.tree.folders.keys().map(folder => it.point + folder))
+}
+
 pub spec fn staged(tree: Tree, folder: [Name], name: Name) -> Entry? {
   entries = try tree.folders.entry_list().first_where(it => it.key == folder)
   named(entries.value, name)

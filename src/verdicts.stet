@@ -24,6 +24,7 @@ pub data Finding { start: Start, route: Route, fault: Fault, via: Place? = none 
 // Returns all that's wrong, so the need is met if there are no findings.
 pub fn check(kiosk: Kiosk, need: Need) -> List<Finding> {
   claim result.is_empty() == meaning.is_met(kiosk, need)
+  claim terminates
 
   claim if result.is_empty() {
     every start: Start { meets(kiosk, need.kind, route_of(kiosk, need, start)) }
@@ -96,17 +97,23 @@ fn check_at(kiosk: Kiosk, need: Need, start: Start) -> List<Finding> {
 fn check_contents(kiosk: Kiosk, kind: Kind, start: Start, top: Place) -> List<Finding> {
   proved require meaning.allows(kind, model.storage(kiosk, top))
   claim result.is_empty() == meaning.holds_throughout(kiosk, kind, start, top)
+  claim terminates
 
   var findings = List<Finding>(), pending: List<Place> = [top], seen = Set.of(pending)
   spec var reached: List<List<Name>> = [top]
   proof top_is_inside(kiosk, start, top)
   while pending.pop() is some(folder) {
+    decreases (unopened_count(model.listings(kiosk), reached, pending), pending.size)
     invariant reached == seen.keys()
     invariant is_on_course(kiosk, kind, start, top, reached, pending, findings.is_empty())
 
+    proof opening_counts(model.listings(kiosk), reached, pending, folder)
     entries = kiosk.entries_in(folder, start) else continue
+    spec unopened = unopened_count(model.listings(kiosk), reached, pending)
     for name, entry in entries {
       invariant reached == seen.keys()
+
+      invariant unopened_count(model.listings(kiosk), reached, pending) <= unopened
 
       spec open = pending + [folder]
 
@@ -127,6 +134,7 @@ fn check_contents(kiosk: Kiosk, kind: Kind, start: Start, top: Place) -> List<Fi
         findings.push(Finding { start, route, fault, via: (copy folder) + [name] })
       } else if route.end == :found(:folder) and not seen.has(route.place) {
         proof subfolder_is_inside(kiosk, start, top, folder, name, route.place)
+        proof reaching_counts(model.listings(kiosk), reached, pending, route.place)
         spec reached = reached + [route.place]
         seen.add(route.place)
         pending.push(route.place)

@@ -1,4 +1,4 @@
-// Why `check_contents` finds a fault just when a folder has one.
+// Why `check_contents` finds a fault just when a folder has one, and why it ends.
 part of verdicts
 
 // `open` are the folders that have been reached but not yet gone through, and `is_clean` means that
@@ -143,4 +143,43 @@ proof fn descent_is_reached(
       prove is_cleared(kiosk, kind, start, reached, above, names[names.size - 1])
     }
   }
+}
+
+// How many of the folders that have entries are waiting, or have yet to be reached.
+spec fn unopened_count(listings: [List<Name>], reached: [List<Name>], open: [List<Name>]) -> Int {
+  opaque
+
+  claim result >= 0
+
+  listings.count(folder => not reached.has(folder)) + open.count(folder => listings.has(folder))
+}
+
+proof fn opening_counts(
+  listings: [List<Name>],
+  reached: [List<Name>],
+  open: [List<Name>],
+  folder: [Name],
+) {
+  claim unopened_count(listings, reached, open + [folder])
+    == unopened_count(listings, reached, open) + Int(listings.has(folder))
+}
+
+proof fn reaching_counts(
+  listings: [List<Name>],
+  reached: [List<Name>],
+  open: [List<Name>],
+  folder: [Name],
+) {
+  require not reached.has(folder)
+  claim unopened_count(listings, reached + [folder], open + [folder])
+    <= unopened_count(listings, reached, open)
+
+  opening_counts(listings, reached + [folder], open, folder)
+  fewer_are_unreached(listings, reached, folder)
+}
+
+proof fn fewer_are_unreached(listings: [List<Name>], reached: [List<Name>], folder: [Name]) {
+  require not reached.has(folder)
+  claim listings.count(it => not (reached + [folder]).has(it)) + Int(listings.has(folder))
+    <= listings.count(it => not reached.has(it))
 }
