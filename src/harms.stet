@@ -1,6 +1,35 @@
-// What must never happen to a kiosk, proved of the model. The code is proved to agree with it.
-import ./kiosk { Kiosk }
+// What must never happen on a kiosk. These are proved of the model and of what a need means, and
+// the code is proved to agree with both.
+part proofs/harms
+
+import ./kiosk { Kiosk, Start }
+import ./meaning
 import ./model { Name, Walk }
+import ./needs { Kind, Need }
+
+// If a folder's need is met, no path that goes down from that folder lands in the wrong storage,
+// whatever links it meets, and even if it names a new file.
+pub proof fn nothing_leaks_from_a_folder(kiosk: Kiosk, need: Need, start: Start, names: [Name]) {
+  spec top = meaning.landing(kiosk, need, start)
+
+  require meaning.is_met(kiosk, need), top.end == :found(:folder), goes_down(names)
+
+  spec write = model.finish(kiosk, start, false, Walk { place: top.place, names })
+  claim if need.kind == :erase and write.end is not :blocked(_) {
+    model.storage(kiosk, write.place) == :scratch
+  }
+
+  claim if need.kind == :survive and write.end is not :blocked(_) {
+    model.storage(kiosk, write.place) == :persistent
+  }
+
+  spec probe = Walk { place: top.place, names: [] }
+  walk_stays_allowed(kiosk, need.kind, start, top.place, [], Walk { ..probe, names }, probe, names)
+}
+
+pub spec fn goes_down(names: [Name]) -> Bool {
+  every name in names { name != ".." and not name.has('/') }
+}
 
 // Nothing that's staged in scratch space has any effect on where a path leads after a restart.
 pub proof fn restart_ignores_scratch(a: Kiosk, b: Kiosk, path: Str, makes_folders: Bool) {
@@ -18,26 +47,4 @@ pub spec fn differ_only_in_scratch(a: Kiosk, b: Kiosk) -> Bool {
       and one.area.storage == other.area.storage
       and (one.area.storage == :scratch or identical(one.area.tree, other.area.tree))
   }
-}
-
-proof fn walks_ignore_scratch(a: Kiosk, b: Kiosk, makes_folders: Bool, walk: Walk) {
-  require differ_only_in_scratch(a, b)
-  decreases (max(40 - walk.link_count, 0), walk.names.size)
-  claim model.finish(a, :restart, makes_folders, walk)
-    == model.finish(b, :restart, makes_folders, walk)
-
-  if walk.names.size > 0 {
-    lookups_ignore_scratch(a, b, walk.place + [walk.names[0]])
-    prove model.step(a, :restart, makes_folders, walk)
-      == model.step(b, :restart, makes_folders, walk)
-    walks_ignore_scratch(a, b, makes_folders, model.step(a, :restart, makes_folders, walk))
-  }
-}
-
-proof fn lookups_ignore_scratch(a: Kiosk, b: Kiosk, place: [Name]) {
-  require differ_only_in_scratch(a, b)
-  claim model.storage(a, place) == model.storage(b, place)
-  claim model.entry(a, :restart, place) == model.entry(b, :restart, place)
-
-  prove model.holder(a, place) == model.holder(b, place)
 }

@@ -1,0 +1,141 @@
+// The inductions behind the rules in harms.stet.
+part of harms
+
+proof fn walks_ignore_scratch(a: Kiosk, b: Kiosk, makes_folders: Bool, walk: Walk) {
+  require differ_only_in_scratch(a, b)
+  decreases (max(40 - walk.link_count, 0), walk.names.size)
+  claim model.finish(a, :restart, makes_folders, walk)
+    == model.finish(b, :restart, makes_folders, walk)
+
+  if walk.names.size > 0 {
+    lookups_ignore_scratch(a, b, walk.place + [walk.names[0]])
+    prove model.step(a, :restart, makes_folders, walk)
+      == model.step(b, :restart, makes_folders, walk)
+    walks_ignore_scratch(a, b, makes_folders, model.step(a, :restart, makes_folders, walk))
+  }
+}
+
+proof fn lookups_ignore_scratch(a: Kiosk, b: Kiosk, place: [Name]) {
+  require differ_only_in_scratch(a, b)
+  claim model.storage(a, place) == model.storage(b, place)
+  claim model.entry(a, :restart, place) == model.entry(b, :restart, place)
+
+  prove model.holder(a, place) == model.holder(b, place)
+}
+
+// `walk` is the real path, and `probe` is the check of the entry that it's going through, so the
+// real path has `rest` still to go after that. `descent` leads to any folder that the probe ends
+// at.
+proof fn walk_stays_allowed(
+  kiosk: Kiosk,
+  kind: Kind,
+  start: Start,
+  top: [Name],
+  descent: [Name],
+  walk: Walk,
+  probe: Walk,
+  rest: [Name],
+) {
+  require meaning.holds_throughout(kiosk, kind, start, top), goes_down(rest)
+  require walk.place == probe.place,
+    walk.names == probe.names + rest,
+    walk.link_count >= probe.link_count >= 0
+  require walk.made == [],
+    probe.made == [],
+    walk.end == :found(:folder),
+    probe.end == :found(:folder)
+
+  spec probed = model.finish(kiosk, start, false, probe)
+
+  require meaning.suits(kiosk, kind, probed)
+  require probed.end != :found(:folder)
+    or meaning.descend(kiosk, start, top, descent) == probed.place
+  decreases (rest.size, max(40 - walk.link_count, 0), probe.names.size)
+
+  spec landed = model.finish(kiosk, start, false, walk)
+  claim landed.end is :blocked(_) or meaning.allows(kind, model.storage(kiosk, landed.place))
+
+  if probe.names.size > 0 {
+    next = model.step(kiosk, start, false, walk)
+    next_probe = model.step(kiosk, start, false, probe)
+    steps_agree(kiosk, start, walk, probe, rest)
+    prove landed == model.finish(kiosk, start, false, next)
+    prove probed == model.finish(kiosk, start, false, next_probe)
+    if next.end == :found(:folder) {
+      walk_stays_allowed(kiosk, kind, start, top, descent, next, next_probe, rest)
+    }
+  } else if rest.size > 0 {
+    name = rest[0]
+    next_probe = Walk { place: walk.place, names: [name] }
+    prove probed == probe and walk.names == [name] + rest[1..]
+    prove goes_down(rest[1..])
+    if name == "" or name == "." {
+      prove model.finish(kiosk, start, false, next_probe)
+        == model.finish(kiosk, start, false, Walk { place: walk.place, names: [] })
+      walk_stays_allowed(kiosk, kind, start, top, descent, walk, next_probe, rest[1..])
+    } else if model.size_on_disk(name) > 255
+        or model.entry(kiosk, start, walk.place + [name]) is none | some(:file) {
+      model.listed_is_entry(kiosk, start, walk.place, name)
+      prove landed == model.finish(kiosk, start, false, model.step(kiosk, start, false, walk))
+      prove landed == model.step(kiosk, start, false, walk)
+    } else {
+      parts_one(name, '/')
+      entry_was_checked(
+        kiosk,
+        kind,
+        start,
+        top,
+        meaning.Descent { names: descent },
+        walk.place,
+        name,
+      )
+      prove (descent + [name])[..descent.size] == descent
+      walk_stays_allowed(kiosk, kind, start, top, descent + [name], walk, next_probe, rest[1..])
+    }
+  }
+}
+
+proof fn entry_was_checked(
+  kiosk: Kiosk,
+  kind: Kind,
+  start: Start,
+  top: [Name],
+  descent: meaning.Descent,
+  folder: [Name],
+  name: Name,
+) {
+  require meaning.holds_throughout(kiosk, kind, start, top), name.size <= 1 << 48
+  require meaning.descend(kiosk, start, top, descent.names) == folder
+  claim meaning.entry_suits(kiosk, kind, start, folder, name)
+}
+
+// Having more names to go, or more links behind it, can block a walk but can't turn it aside.
+proof fn steps_agree(kiosk: Kiosk, start: Start, walk: Walk, probe: Walk, rest: [Name]) {
+  require walk.place == probe.place,
+    walk.names == probe.names + rest,
+    walk.link_count >= probe.link_count >= 0
+  require walk.made == [],
+    probe.made == [],
+    walk.end == :found(:folder),
+    probe.end == :found(:folder)
+  require probe.names.size > 0
+
+  spec next = model.step(kiosk, start, false, walk)
+  spec next_probe = model.step(kiosk, start, false, probe)
+  claim next.end == :found(:folder) or next.names.size == 0
+  claim if next.end is not :blocked(_) {
+    next.end == next_probe.end
+      and next.place == next_probe.place
+      and next.names == next_probe.names + rest
+      and next.link_count >= next_probe.link_count >= 0
+      and next.made == []
+      and next_probe.made == []
+  }
+
+  claim if next.end == :found(:folder) {
+    (walk.link_count < next.link_count <= 40)
+      or (next.link_count == walk.link_count and next_probe.names.size < probe.names.size)
+  }
+
+  prove walk.names[0] == probe.names[0] and walk.names[1..] == probe.names[1..] + rest
+}
