@@ -40,6 +40,19 @@ pub proof fn restart_ignores_scratch(a: Kiosk, b: Kiosk, path: Str, makes_folder
   walks_ignore_scratch(a, b, makes_folders, Walk { place: [], names: path.parts('/') })
 }
 
+// Nor on whether a need is met then, even by all that's inside its folder.
+pub proof fn verdict_ignores_scratch(a: Kiosk, b: Kiosk, need: Need) {
+  require differ_only_in_scratch(a, b)
+  claim meaning.is_met_at(a, need, :restart) == meaning.is_met_at(b, need, :restart)
+
+  restart_ignores_scratch(a, b, need.path, need.makes_folders)
+  spec top = meaning.landing(a, need, :restart).place
+  lookups_ignore_scratch(a, b, top)
+  prove top == meaning.landing(b, need, :restart).place
+  contents_ignore_scratch(a, b, need.kind, top)
+  contents_ignore_scratch(b, a, need.kind, top)
+}
+
 pub spec fn differ_only_in_scratch(a: Kiosk, b: Kiosk) -> Bool {
   a.attachments.size == b.attachments.size and every at, one in a.attachments {
     other = b.attachments[at]
@@ -47,4 +60,16 @@ pub spec fn differ_only_in_scratch(a: Kiosk, b: Kiosk) -> Bool {
       and one.area.storage == other.area.storage
       and (one.area.storage == :scratch or identical(one.area.tree, other.area.tree))
   }
+}
+
+// An attachment point is only resolved for a restart, but it leads to the same folder at the first
+// start.
+pub proof fn attachment_point_never_moves(kiosk: Kiosk, point: Str) {
+  spec later = model.landing(kiosk, :restart, point, false)
+
+  require later.end == :found(:folder)
+
+  claim model.landing(kiosk, :first, point, false) == later
+
+  first_start_walks_alike(kiosk, Walk { place: [], names: point.parts('/') })
 }

@@ -51,6 +51,12 @@ pub fn check(kiosk: Kiosk, need: Need) -> List<Finding> {
     route_of(kiosk, need, :first).place == route_of(kiosk, need, :restart).place
   }
 
+  // A read never passes by finding something that was staged in scratch space.
+  claim if result.is_empty() and need.kind == :read and not need.makes_folders {
+    place = meaning.landing(kiosk, need, :restart).place
+    model.storage(kiosk, place) != :scratch or any it in kiosk.attachments { it.point == place }
+  }
+
   findings = check_at(kiosk, need, :first) + check_at(kiosk, need, :restart)
   if findings.is_empty() and need.kind == :survive {
     before = route_of(kiosk, need, :first).place

@@ -23,6 +23,66 @@ proof fn lookups_ignore_scratch(a: Kiosk, b: Kiosk, place: [Name]) {
   prove model.holder(a, place) == model.holder(b, place)
 }
 
+proof fn entries_ignore_scratch(a: Kiosk, b: Kiosk, kind: Kind, folder: [Name], name: Name) {
+  require differ_only_in_scratch(a, b)
+  claim meaning.entry_suits(a, kind, :restart, folder, name)
+    == meaning.entry_suits(b, kind, :restart, folder, name)
+  claim meaning.subfolder(a, :restart, folder, name) == meaning.subfolder(b, :restart, folder, name)
+
+  lookups_ignore_scratch(a, b, folder + [name])
+  walks_ignore_scratch(a, b, false, Walk { place: folder, names: name.parts('/') })
+  lookups_ignore_scratch(a, b, meaning.opened(a, :restart, folder, name).place)
+}
+
+proof fn descents_ignore_scratch(a: Kiosk, b: Kiosk, top: [Name], names: [Name]) {
+  require differ_only_in_scratch(a, b)
+  decreases names.size
+  claim meaning.descend(a, :restart, top, names) == meaning.descend(b, :restart, top, names)
+
+  if names.size > 0 {
+    descents_ignore_scratch(a, b, top, names[..names.size - 1])
+    if meaning.descend(a, :restart, top, names[..names.size - 1]) is some(folder) {
+      entries_ignore_scratch(a, b, :read, folder, names[names.size - 1])
+    }
+  }
+}
+
+proof fn contents_ignore_scratch(a: Kiosk, b: Kiosk, kind: Kind, top: [Name]) {
+  require differ_only_in_scratch(a, b)
+  claim if meaning.holds_throughout(a, kind, :restart, top) {
+    meaning.holds_throughout(b, kind, :restart, top)
+  }
+
+  if meaning.holds_throughout(a, kind, :restart, top) {
+    prove every descent: meaning.Descent {
+      if meaning.descend(b, :restart, top, descent.names) is some(folder) {
+        every name: Name { meaning.entry_suits(b, kind, :restart, folder, name) }
+      }
+    } by {
+      descents_ignore_scratch(a, b, top, descent.names)
+      if meaning.descend(b, :restart, top, descent.names) is some(folder) {
+        prove every name: Name { meaning.entry_suits(b, kind, :restart, folder, name) } by {
+          entry_was_checked(a, kind, :restart, top, descent, folder, name)
+          entries_ignore_scratch(a, b, kind, folder, name)
+        }
+      }
+    }
+  }
+}
+
+proof fn first_start_walks_alike(kiosk: Kiosk, walk: Walk) {
+  require walk.made == [], model.finish(kiosk, :restart, false, walk).end == :found(:folder)
+  decreases (max(40 - walk.link_count, 0), walk.names.size)
+  claim model.finish(kiosk, :first, false, walk) == model.finish(kiosk, :restart, false, walk)
+
+  if walk.names.size > 0 {
+    next = model.step(kiosk, :restart, false, walk)
+    prove model.finish(kiosk, :restart, false, walk) == model.finish(kiosk, :restart, false, next)
+    prove next == model.step(kiosk, :first, false, walk)
+    first_start_walks_alike(kiosk, next)
+  }
+}
+
 // `walk` is the real path, and `probe` is the check of the entry that it's going through, so the
 // real path has `rest` still to go after that. `descent` leads to any folder that the probe ends
 // at.
