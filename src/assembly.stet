@@ -1,4 +1,6 @@
 // Attaches areas as the kiosk does when it starts, and finds what they hide.
+part proofs/hidden
+
 import ./kiosk { Area, Kiosk }
 import ./model { is_within }
 import ./routes { Route }
@@ -54,14 +56,38 @@ pub fn hidden_entries(kiosk: Kiosk) -> List<Hidden> {
     }
   }
 
+  // Nothing else is listed.
+  claim every item in result { is_hidden(kiosk, item) }
+
   var hidden = List<Hidden>()
-  for staged_in, attachment in kiosk.attachments {
-    for folder, entries in attachment.area.tree.folders {
-      cover = kiosk.holder_of((copy attachment.point) + folder)
-      if cover == staged_in { continue }
-      for name, entry in entries {
-        hidden.push(Hidden { staged_in, cover, below: folder + [name], entry })
-      }
+  for staged_in in 0..kiosk.attachments.size {
+    invariant every earlier in 0..staged_in { lists_area(kiosk, hidden, earlier) }
+
+    more = hidden_in(kiosk, staged_in)
+    prove every earlier in 0..=staged_in { lists_area(kiosk, hidden + more, earlier) } by {
+      joining_keeps_areas(kiosk, hidden, more, earlier)
+    }
+
+    hidden.append(more)
+  }
+
+  hidden
+}
+
+fn hidden_in(kiosk: Kiosk, staged_in: Size) -> List<Hidden> {
+  require staged_in < kiosk.attachments.size
+  claim lists_area(kiosk, result, staged_in)
+  claim every item in result { is_hidden(kiosk, item) }
+
+  attachment = kiosk.attachments[staged_in]
+  var hidden = List<Hidden>()
+  for folder, entries in attachment.area.tree.folders {
+    cover = kiosk.holder_of((copy attachment.point) + folder)
+    if cover == staged_in { continue }
+    for name, entry in entries {
+      item = Hidden { staged_in, cover, below: folder + [name], entry }
+      proof covered_is_hidden(kiosk, item, folder, name)
+      hidden.push(item)
     }
   }
 
@@ -73,6 +99,18 @@ spec fn is_covered(kiosk: Kiosk, staged_in: Int, folder: [Text]) -> Bool {
   staged_in >= 0 and any later in staged_in + 1..kiosk.attachments.size {
     is_within(kiosk.attachments[staged_in].point + folder, kiosk.attachments[later].point)
   }
+}
+
+// The entry is staged as the item says, and the later area that it names is what shows there.
+spec fn is_hidden(kiosk: Kiosk, item: Hidden) -> Bool {
+  opaque
+  if item.staged_in >= kiosk.attachments.size { return false }
+  name = item.below.last() else return false
+  folder = item.below[..item.below.size - 1]
+  attachment = kiosk.attachments[item.staged_in]
+  model.staged(attachment.area.tree, folder, name) == item.entry
+    and is_covered(kiosk, item.staged_in, folder)
+    and item.cover == model.holder(kiosk, attachment.point + folder)
 }
 
 spec fn lists(hidden: [Hidden], staged_in: Int, folder: [Text], name: Text) -> Bool {
