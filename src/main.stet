@@ -52,11 +52,12 @@ fn read_area(storage: Storage, folder: cli.File) -> Area {
 
 data Survey { text: Text, has_passed: Bool }
 
-fn survey(areas: [AreaOption], stated: [Need]) -> Survey {
-  var kiosk = Kiosk(areas[0].read_area())
-  for option in areas[1..] {
-    area = option.read_area()
-    assembly.attach(edit kiosk, option.point(), area) catch failure {
+fn survey(options: [AreaOption], stated: [Need]) -> Survey {
+  // Every folder is read first, so that one that can't be read always stops the survey.
+  var areas = options.map(option => option.read_area())
+  var kiosk = Kiosk(areas.remove(0))
+  for at, area in take areas {
+    assembly.attach(edit kiosk, options[at + 1].point(), area) catch failure {
       return Survey { text: report.of_unattached(kiosk, failure), has_passed: false }
     }
   }

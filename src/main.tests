@@ -93,3 +93,11 @@ test "input that can't be used exits with 2, and prints no report" with scenario
     }
   })
 }
+
+test "a folder that can't be read is reported, even after an area that can't be attached"
+    with scenarios {
+  with_staging(() => {
+    expect run_survey("read /", "--system system / --persistent data /missing --scratch gone /tmp")
+      == refusal(`"gone": no such file or folder`)
+  })
+}
