@@ -6,10 +6,14 @@ import io
 import system
 import ./assembly
 import ./kiosk { Area, Kiosk, Storage }
+import ./meaning
 import ./needs { Need }
 import ./report
 import ./staging
 import ./verdicts
+
+// The survey changes nothing on the build computer.
+claim never uses files except [files.read]
 
 // Predicts which of a kiosk's writes fail or vanish at restart. Areas are attached in the order
 // given, starting with the one at /. Each line of NEEDS is survive, erase, write or read, then a
@@ -62,8 +66,18 @@ fn survey(options: [AreaOption], stated: [Need]) -> Survey {
     }
   }
 
+  check_needs(kiosk, stated)
+}
+
+fn check_needs(kiosk: Kiosk, stated: [Need]) -> Survey {
+  claim result.has_passed == every need in stated { meaning.is_met(kiosk, need) }
+
   var text = "", failed_count = 0
-  for need in stated {
+  for at, need in stated {
+    invariant failed_count >= 0
+    invariant (failed_count == 0)
+      == every earlier in stated[..at] { meaning.is_met(kiosk, earlier) }
+
     findings = verdicts.check(kiosk, need)
     if not findings.is_empty() { failed_count += 1 }
     text.add(report.of_need(kiosk, need, findings))
@@ -76,6 +90,13 @@ fn survey(options: [AreaOption], stated: [Need]) -> Survey {
 }
 
 fn main() -> u8 {
+  // Unless it only printed its help, it exits with 0 only if every need that it read is met.
+  claim if result == 0 {
+    cli.report called or any needs.parse(_) returned stated {
+      any check_needs(_, checked) returned surveyed { checked == stated and surveyed.has_passed }
+    }
+  }
+
   options = cli.read<Options>("kiosk-survey") catch e { return cli.report(e) }
   outcome = survey(options.areas, needs.parse(io.read(options.needs.path()))) catch e {
     return match e {

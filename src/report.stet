@@ -9,6 +9,8 @@ import ./verdicts { Fault, Finding }
 
 // Returns one line for a need that's met, and each failing route for one that isn't.
 pub fn of_need(kiosk: Kiosk, need: Need, findings: [Finding]) -> Text {
+  claim result.starts_with(if findings.is_empty() { "ok " } else { "FAIL " })
+
   stated = "{need.kind.name} {shown(need.path)}"
   if findings.is_empty() {
     return "ok    {stated} -> {located(kiosk, verdicts.route_of(kiosk, need, :restart).place)}\n"
