@@ -101,3 +101,13 @@ test "a folder that can't be read is reported, even after an area that can't be 
       == refusal(`"gone": no such file or folder`)
   })
 }
+
+test "one need that fails is enough, wherever it is in the file" with scenarios {
+  with_staging(() => {
+    var lines = List.filled(3, "erase /tmp/scan")
+    lines[each(0..3)] = "erase /data/scan"
+    result = run_survey(lines.join("\n"))
+    expect result.exit_code == 1
+      and result.stdout.ends_with("3 needs, 1 failed, 3 hidden entries\n")
+  })
+}

@@ -1,8 +1,107 @@
+import ./assembly
+import ./needs { Kind }
 import ./routes
-import ./samples { sample }
+import ./samples { area, sample }
 
 test "a loop of links is shown once" {
   kiosk = sample(system: ["a -> data/b"], data: ["b -> /a"])
   expect of_route(kiosk, routes.follow(kiosk, :first, "/a")).lines().map(line => line.trim())
     == ["link /a (system) -> data/b", "link /data/b (persistent) -> /a", "ends at /a (system)"]
+}
+
+fn lines_for(kiosk: Kiosk, need: Need) -> List<Text> {
+  of_need(kiosk, need, verdicts.check(kiosk, need)).lines().map(line => Text(line.trim()))
+}
+
+test "each fault is named, with the start at which it happens" {
+  kiosk = sample(data: ["folder/", "pipe|"], scratch: ["seed", "scan -> /data/scan"])
+  (line, explanation) = each(
+    ("read /tmp/seed", "after a restart: there's nothing to read"),
+    ("erase /tmp/scan", "at the first start: what's written is kept, and has to be erased"),
+    ("write /log", "at every start: the write fails, because the area is read-only"),
+    (
+      "write /log/ mkdir",
+      "at every start: this folder can't be made, because the area is read-only",
+    ),
+    (
+      "write /data/folder",
+      "at every start: this is a folder, not a file (a path for a folder ends in /)",
+    ),
+    (
+      "write /data/pipe",
+      "at every start: this is a device, a pipe or a socket, so a write could go anywhere",
+    ),
+  )
+
+  expect lines_for(kiosk, needs.parse(line)[0])[1] == explanation
+}
+
+test "a failing route shows its links in order, the folders that it makes and its end" {
+  kiosk = sample(system: ["scans -> var/scans", "var/scans -> /data"])
+  expect lines_for(kiosk, Need { kind: :erase, path: "/scans/a/b/x", makes_folders: true }) == [
+    "FAIL  erase /scans/a/b/x",
+    "at every start: what's written is kept, and has to be erased",
+    "link /scans (system) -> var/scans",
+    "link /var/scans (system) -> /data",
+    "makes /data/a (persistent)",
+    "makes /data/a/b (persistent)",
+    "ends at /data/a/b/x (persistent)",
+  ]
+}
+
+test "a path that moves shows both of its places" {
+  kiosk = sample(data: ["a/b/c/"], scratch: ["link -> /data/a/b/c"])
+  need = Need { kind: :survive, path: "/tmp/link/../../data/x", makes_folders: true }
+  expect lines_for(kiosk, need)[1..] == [
+    "after a restart: the path no longer leads to what was written at /data/a/data/x",
+    "makes /tmp/link (scratch)",
+    "ends at /data/x (persistent)",
+  ]
+}
+
+fn refusal_for(take kiosk: Kiosk, point: Str) -> Text {
+  assembly.attach(edit kiosk, point, area(:scratch, [])) catch failure {
+    return of_unattached(kiosk, failure)
+  }
+
+  panic("the area was attached")
+}
+
+test "an area that can't be attached says why" {
+  expect refusal_for(sample(), "/").lines()[1].trim()
+    == "it would cover the area that's already at /"
+  expect refusal_for(sample(), "/data").lines()[1].trim()
+    == "it would cover the area that's already at /data"
+  expect refusal_for(sample(), "/a/b").lines()[1].trim()
+    == "after a restart: this folder isn't there"
+}
+
+test "a hidden entry is named by the area that it's staged in, under the point that covers it" {
+  var kiosk = sample(system: ["tmp/pipe|", "tmp/link -> ../a"], data: ["cache/old/"])
+  assembly.attach(edit kiosk, "/data/cache", area(:scratch, []))
+  expect of_hidden(kiosk, assembly.hidden_entries(kiosk)).lines() == [
+    "",
+    "Hidden beneath /tmp:",
+    "  system/tmp/link -> ../a",
+    "  system/tmp/pipe",
+    "",
+    "Hidden beneath /data/cache:",
+    "  persistent/cache/old/",
+  ]
+}
+
+test "no staged name or path can forge a line of the report" {
+  name = "a\nok"
+  var kiosk = sample(system: ["{name}/{name} -> {name}"], scratch: ["{name} -> /data/{name}"])
+
+  assembly.attach(edit kiosk, "/{name}", area(:scratch, ["{name}/"]))
+  var text = of_hidden(kiosk, assembly.hidden_entries(kiosk)) + refusal_for(kiosk, "/{name}")
+  for path in ["/tmp/", "/tmp/{name}", "/{name}/{name}/x"] {
+    for kind in Kind.all {
+      need = Need { kind, path, makes_folders: kind != :read }
+      text.add(of_need(kiosk, need, verdicts.check(kiosk, need)))
+    }
+  }
+
+  expect text.contains(`a\x0aok`) and not text.contains(name)
 }

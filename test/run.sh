@@ -32,3 +32,10 @@ grep '^[^ ]' out | diff expected -
 grep -qF 'link /var/\xff (system) -> /data/odd' out
 grep -qF 'ends at /outside (system)' out
 list_staging | diff before -
+
+# A report that's lost mustn't look like a pass.
+echo 'read /' > needs
+code=0
+"$PROGRAM" --system data / needs > /dev/full 2> errors || code=$?
+[ "$code" = 2 ]
+grep -qF 'the report is incomplete' errors
