@@ -26,3 +26,29 @@ test "any bytes give absolute paths or a mistake" (kind: Kind, rest: List<u8>) {
   needs = parse(concat(["{kind.name} /", rest])) catch _ { return }
   expect needs.size > 0 and needs.all(need => need.path.starts_with("/"))
 }
+
+type Layout = bare | commented | after_blank_line | crlf
+data Stated { kind: Kind, name: List<u8>, makes_folders: Bool, layout: Layout }
+
+// A need that's dropped or altered here would pass the survey without being checked.
+test "every need is read as it was written, whatever bytes its path has" (lines: List<Stated>) {
+  var contents = List<u8>(), expected = List<(Kind, List<u8>, Bool)>()
+  for line in lines {
+    // No path has a zero byte, and a line feed would end the line.
+    path = concat(["/", line.name.filter(byte => byte != 0 and byte != '\n')])
+    makes_folders = line.makes_folders and line.kind != :read
+    (before, after) = match line.layout {
+      :bare => ("", "\n")
+      :commented => ("# read /a\n", " # mkdir\n")
+      :after_blank_line => (" \n\t", "\n")
+      :crlf => ("", "\r\n")
+    }
+
+    contents.append(concat(["{before}{line.kind.name} '", path.replace("'", `'\''`), "'"]))
+    contents.extend(if makes_folders { " mkdir{after}" } else { after })
+    expected.push((line.kind, path, makes_folders))
+  }
+
+  expect parse(contents).map(it => (it.kind, system.raw_name_bytes(it.path), it.makes_folders))
+    == expected
+}
