@@ -31,7 +31,7 @@ def land(root, path, flags=os.O_PATH):
             break
     os.close(top)
     if fd < 0:
-        if code not in (errno.ENOENT, errno.ENOTDIR, errno.EISDIR, errno.ELOOP):
+        if code not in (errno.ENOENT, errno.ENOTDIR, errno.EISDIR, errno.ELOOP, errno.ENAMETOOLONG):
             raise OSError(code, os.strerror(code), path)
         return None
     landed = os.readlink(f"/proc/self/fd/{fd}")
@@ -147,6 +147,31 @@ def reported_verdicts(report):
             yield [start for start in STARTS if words[start] in block or "at every start" in block]
 
 
+def survey(arguments, needs):
+    with open("needs", "w") as file:
+        file.writelines(f"{kind} {path}{' mkdir' * makes}\n" for kind, path, makes in needs)
+    return subprocess.run([os.environ["PROGRAM"], *arguments, "needs"], capture_output=True, text=True)
+
+
+def compare_limits():
+    """Random paths are short, so this tries each of Linux's limits from both sides."""
+    os.mkdir("area")
+    os.symlink(".", "area/here")
+    for count in range(1, 42):
+        os.symlink(f"chain{count - 1}", f"area/chain{count}")
+    os.symlink("./" * 2000, "area/long")
+    kiosk = Kiosk()
+    kiosk.attach("persistent", "area", "/")
+
+    within = ["/chain40", "/here" * 40 + "/a", "/here" * 20 + "/chain20", "/" + "a" * 255, "/" * 4094 + "a"]
+    within.append("/long/long/long/a")  # The limit on a path doesn't count what its links add.
+    beyond = ["/chain41", "/here" * 41 + "/a", "/here" * 20 + "/chain21", "/" + "a" * 256, "/" * 4095 + "a"]
+    needs = [("survive", path, False) for path in within + beyond]
+    expected = [kiosk.verdict(*need) for need in needs]
+    assert [verdict == STARTS for verdict in expected] == [False] * len(within) + [True] * len(beyond)
+    assert list(reported_verdicts(survey(["--persistent", "area", "/"], needs).stdout)) == expected
+
+
 def compare(rng, tally):
     kiosk, arguments, is_attachable = Kiosk(), [], True
     for number, storage in enumerate(["system"] + rng.sample(ALLOWED["read"] * 2, 4)):
@@ -171,10 +196,7 @@ def compare(rng, tally):
     for kind in rng.choices(list(ALLOWED), k=NEEDS_EACH):
         path = rng.choice(["", *kiosk.areas]) + "/" + random_path(rng) + rng.choice(["", "", "/"])
         needs.append((kind, path, kind != "read" and rng.random() < 0.4))
-    with open("needs", "w") as file:
-        file.writelines(f"{kind} {path}{' mkdir' * makes}\n" for kind, path, makes in needs)
-
-    run = subprocess.run([os.environ["PROGRAM"], *arguments, "needs"], capture_output=True, text=True)
+    run = survey(arguments, needs)
     if not is_attachable:
         assert run.returncode == 1 and run.stdout.startswith("FAIL  attach"), run
         tally["can't attach"] += 1
@@ -196,6 +218,8 @@ except OSError as error:
     with open(os.environ["SKIP_FILE"], "w") as skip:
         skip.write(f"openat2 needs Linux 5.6 or later: {error}")
     sys.exit(0)
+
+compare_limits()
 
 tally = Counter()
 for seed in range(KIOSKS):
