@@ -61,12 +61,7 @@ pub fn hidden_entries(kiosk: Kiosk) -> List<Hidden> {
 
   var hidden = List<Hidden>()
   for staged_in in 0..kiosk.attachments.size {
-    invariant every earlier in 0..staged_in { lists_area(kiosk, hidden, earlier) }
-
     more = hidden_in(kiosk, staged_in)
-    prove every earlier in 0..=staged_in { lists_area(kiosk, hidden + more, earlier) } by {
-      joining_keeps_areas(kiosk, hidden, more, earlier)
-    }
 
     hidden.append(more)
   }

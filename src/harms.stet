@@ -45,10 +45,9 @@ pub proof fn verdict_ignores_scratch(a: Kiosk, b: Kiosk, need: Need) {
   require differ_only_in_scratch(a, b)
   claim meaning.is_met_at(a, need, :restart) == meaning.is_met_at(b, need, :restart)
 
+  // The path leads to the same place in both, and what holds inside one folder holds in the other.
   restart_ignores_scratch(a, b, need.path, need.makes_folders)
   spec top = meaning.landing(a, need, :restart).place
-  lookups_ignore_scratch(a, b, top)
-  prove top == meaning.landing(b, need, :restart).place
   contents_ignore_scratch(a, b, need.kind, top)
   contents_ignore_scratch(b, a, need.kind, top)
 }

@@ -74,7 +74,6 @@ fn check_needs(kiosk: Kiosk, stated: [Need]) -> Survey {
 
   var text = "", failed_count = 0
   for at, need in stated {
-    invariant failed_count >= 0
     invariant (failed_count == 0)
       == every earlier in stated[..at] { meaning.is_met(kiosk, earlier) }
 

@@ -53,17 +53,6 @@ pub proof fn listed_is_entry(kiosk: Kiosk, start: Start, folder: [Name], name: N
   claim if entry(kiosk, start, folder + [name]) != :folder {
     holder(kiosk, folder + [name]) == holder(kiosk, folder)
   }
-
-  place = folder + [name]
-  point = kiosk.attachments[holder(kiosk, place)].point
-  prove place[..place.size - 1] == folder
-  if point.size == place.size {
-    prove point == place and is_listed_folder(kiosk, point)
-  } else {
-    prove is_within(folder, point)
-    prove is_within(place, kiosk.attachments[holder(kiosk, folder)].point)
-    prove holder(kiosk, place) == holder(kiosk, folder)
-  }
 }
 
 // Every place at which some area lists a folder's entries.

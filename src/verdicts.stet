@@ -146,6 +146,9 @@ fn check_contents(kiosk: Kiosk, kind: Kind, start: Start, top: Place) -> List<Fi
         pending.push(route.place)
       }
     }
+
+    // Every entry has been through the loop. Saying so keeps the proof quick.
+    proof folder_is_done(kiosk, kind, start, top, reached, pending, folder, findings.is_empty())
   }
 
   proof if findings.is_empty() { nothing_is_missed(kiosk, kind, start, top, reached) }

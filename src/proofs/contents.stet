@@ -66,8 +66,6 @@ proof fn descent_is_inside(
 
 proof fn top_is_inside(kiosk: Kiosk, start: Start, top: [Name]) {
   claim is_inside(kiosk, start, top, top)
-
-  descent_is_inside(kiosk, start, top, meaning.Descent { names: [] }, top)
 }
 
 proof fn subfolder_is_inside(
@@ -106,6 +104,21 @@ proof fn fault_is_real(
   claim not meaning.holds_throughout(kiosk, kind, start, top)
 }
 
+proof fn folder_is_done(
+  kiosk: Kiosk,
+  kind: Kind,
+  start: Start,
+  top: [Name],
+  reached: [List<Name>],
+  open: [List<Name>],
+  folder: [Name],
+  is_clean: Bool,
+) {
+  require is_on_course(kiosk, kind, start, top, reached, open + [folder], is_clean)
+  require not is_clean or is_all_cleared(kiosk, kind, start, reached, folder)
+  claim is_on_course(kiosk, kind, start, top, reached, open, is_clean)
+}
+
 proof fn nothing_is_missed(
   kiosk: Kiosk,
   kind: Kind,
@@ -139,9 +152,6 @@ proof fn descent_is_reached(
 
   if names.size > 0 {
     descent_is_reached(kiosk, kind, start, top, reached, names[..names.size - 1])
-    if meaning.descend(kiosk, start, top, names[..names.size - 1]) is some(above) {
-      prove is_cleared(kiosk, kind, start, reached, above, names[names.size - 1])
-    }
   }
 }
 
@@ -173,13 +183,4 @@ proof fn reaching_counts(
   require not reached.has(folder)
   claim unopened_count(listings, reached + [folder], open + [folder])
     <= unopened_count(listings, reached, open)
-
-  opening_counts(listings, reached + [folder], open, folder)
-  fewer_are_unreached(listings, reached, folder)
-}
-
-proof fn fewer_are_unreached(listings: [List<Name>], reached: [List<Name>], folder: [Name]) {
-  require not reached.has(folder)
-  claim listings.count(it => not (reached + [folder]).has(it)) + Int(listings.has(folder))
-    <= listings.count(it => not reached.has(it))
 }

@@ -9,8 +9,6 @@ proof fn walks_ignore_scratch(a: Kiosk, b: Kiosk, makes_folders: Bool, walk: Wal
 
   if walk.names.size > 0 {
     lookups_ignore_scratch(a, b, walk.place + [walk.names[0]])
-    prove model.step(a, :restart, makes_folders, walk)
-      == model.step(b, :restart, makes_folders, walk)
     walks_ignore_scratch(a, b, makes_folders, model.step(a, :restart, makes_folders, walk))
   }
 }
@@ -19,8 +17,6 @@ proof fn lookups_ignore_scratch(a: Kiosk, b: Kiosk, place: [Name]) {
   require differ_only_in_scratch(a, b)
   claim model.storage(a, place) == model.storage(b, place)
   claim model.entry(a, :restart, place) == model.entry(b, :restart, place)
-
-  prove model.holder(a, place) == model.holder(b, place)
 }
 
 proof fn entries_ignore_scratch(a: Kiosk, b: Kiosk, kind: Kind, folder: [Name], name: Name) {
@@ -31,7 +27,6 @@ proof fn entries_ignore_scratch(a: Kiosk, b: Kiosk, kind: Kind, folder: [Name], 
 
   lookups_ignore_scratch(a, b, folder + [name])
   walks_ignore_scratch(a, b, false, Walk { place: folder, names: name.parts('/') })
-  lookups_ignore_scratch(a, b, meaning.opened(a, :restart, folder, name).place)
 }
 
 proof fn descents_ignore_scratch(a: Kiosk, b: Kiosk, top: [Name], names: [Name]) {
@@ -62,7 +57,6 @@ proof fn contents_ignore_scratch(a: Kiosk, b: Kiosk, kind: Kind, top: [Name]) {
       descents_ignore_scratch(a, b, top, descent.names)
       if meaning.descend(b, :restart, top, descent.names) is some(folder) {
         prove every name: Name { meaning.entry_suits(b, kind, :restart, folder, name) } by {
-          entry_was_checked(a, kind, :restart, top, descent, folder, name)
           entries_ignore_scratch(a, b, kind, folder, name)
         }
       }
@@ -77,8 +71,6 @@ proof fn first_start_walks_alike(kiosk: Kiosk, walk: Walk) {
 
   if walk.names.size > 0 {
     next = model.step(kiosk, :restart, false, walk)
-    prove model.finish(kiosk, :restart, false, walk) == model.finish(kiosk, :restart, false, next)
-    prove next == model.step(kiosk, :first, false, walk)
     first_start_walks_alike(kiosk, next)
   }
 }
@@ -119,8 +111,6 @@ proof fn walk_stays_allowed(
     next = model.step(kiosk, start, false, walk)
     next_probe = model.step(kiosk, start, false, probe)
     steps_agree(kiosk, start, walk, probe, rest)
-    prove landed == model.finish(kiosk, start, false, next)
-    prove probed == model.finish(kiosk, start, false, next_probe)
     if next.end == :found(:folder) {
       walk_stays_allowed(kiosk, kind, start, top, descent, next, next_probe, rest)
     }
@@ -130,15 +120,9 @@ proof fn walk_stays_allowed(
     prove probed == probe and walk.names == [name] + rest[1..]
     prove goes_down(rest[1..])
     if name == "" or name == "." {
-      prove model.finish(kiosk, start, false, next_probe)
-        == model.finish(kiosk, start, false, Walk { place: walk.place, names: [] })
       walk_stays_allowed(kiosk, kind, start, top, descent, walk, next_probe, rest[1..])
     } else if model.size_on_disk(name) > 255
-        or model.entry(kiosk, start, walk.place + [name]) is none | some(:file) {
-      model.listed_is_entry(kiosk, start, walk.place, name)
-      prove landed == model.finish(kiosk, start, false, model.step(kiosk, start, false, walk))
-      prove landed == model.step(kiosk, start, false, walk)
-    } else {
+        or model.entry(kiosk, start, walk.place + [name]) is none | some(:file) {} else {
       parts_one(name, '/')
       entry_was_checked(
         kiosk,

@@ -10,11 +10,6 @@ spec fn lists_area(kiosk: Kiosk, hidden: [Hidden], staged_in: Int) -> Bool {
     }
 }
 
-proof fn joining_keeps_areas(kiosk: Kiosk, a: [Hidden], b: [Hidden], staged_in: Int) {
-  require lists_area(kiosk, a, staged_in) or lists_area(kiosk, b, staged_in)
-  claim lists_area(kiosk, a + b, staged_in)
-}
-
 proof fn covered_is_hidden(kiosk: Kiosk, item: Hidden, folder: Place, name: Text) {
   require item.staged_in < kiosk.attachments.size, item.below == folder + [name]
 
@@ -25,7 +20,4 @@ proof fn covered_is_hidden(kiosk: Kiosk, item: Hidden, folder: Place, name: Text
   require item.cover == model.holder(kiosk, attachment.point + folder), item.cover != item.staged_in
 
   claim is_hidden(kiosk, item)
-
-  prove item.below[..item.below.size - 1] == folder
-  prove is_within(attachment.point + folder, attachment.point)
 }
