@@ -60,12 +60,7 @@ pub fn hidden_entries(kiosk: Kiosk) -> List<Hidden> {
   claim every item in result { is_hidden(kiosk, item) }
 
   var hidden = List<Hidden>()
-  for staged_in in 0..kiosk.attachments.size {
-    more = hidden_in(kiosk, staged_in)
-
-    hidden.append(more)
-  }
-
+  for staged_in in 0..kiosk.attachments.size { hidden.append(hidden_in(kiosk, staged_in)) }
   hidden
 }
 

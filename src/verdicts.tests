@@ -81,3 +81,9 @@ test "links that go round in a folder are each checked once" {
   expect faults(kiosk, "survive /data/a/")
     == ([:blocked(:too_many_links)], [:blocked(:too_many_links)])
 }
+
+test "a folder that's read is held to what it has at each start" {
+  kiosk = sample(system: ["etc/seed -> /tmp/seed"], scratch: ["seed"])
+  expect faults(kiosk, "read /tmp/") == ([], [])
+  expect faults(kiosk, "read /etc/") == ([], [:missing])
+}
