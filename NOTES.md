@@ -11,6 +11,9 @@
 - **Does a write follow a link in its last name?** It's taken to, as `open` does. An application
   that saves by renaming a new file over the old one replaces the link instead, so give that file's
   folder a need too.
+- **Should `read` of a folder fail if a restart empties it?** It doesn't: each start is held to what
+  the folder has then, so `read /tmp/` passes though its staged files vanish. Give such a file a
+  need of its own.
 - **Are hidden files a failure?** They're listed, but don't change the exit code.
 
 ## Rules that must always hold
@@ -24,9 +27,15 @@
 6. The survey always ends, whatever loops the links make, and changes nothing on the build computer.
 
 ## Other rules
-- If an area can't be attached, only that is reported, since the kiosk wouldn't start as planned.
-- If any staged folder can't be read, there's no report, even if no path goes through it.
+- If any staged folder can't be read, there's no report, even if no path goes through it or an area
+  can't be attached.
+- Otherwise, if an area can't be attached, only that is reported, since the kiosk wouldn't start as
+  planned.
 - Each need is judged alone. What one need writes or makes isn't there for another.
+- Each start is judged from what's staged. What a need writes or makes at the first start isn't
+  there when its path is followed after the restart.
+- An entry inside a need's folder is followed from its own folder, so the links on the way to that
+  folder don't count toward its limit of 40.
 - A write to a device, a named pipe or a socket fails its need, as its data could go anywhere.
 - /dev, /proc and /sys have only what's staged there.
 - A path has no wildcards or variables. A name can have 255 bytes and a path 4,095, as on Linux.

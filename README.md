@@ -74,24 +74,43 @@ Owners and permissions aren't checked. NOTES.md has the other assumptions.
 
 ## What's proved, and what's tested
 
-Proved, for every kiosk and path:
-- Following a path always ends, after at most 40 links. It ends below the kiosk's root, with no
-  parent step or link left on the way there, and follows only links that the kiosk has at that start.
-- After a restart, looking up a place in scratch space finds nothing but the area's own top folder.
-- A need passes only if its route ends in the right storage at both starts. So an `erase` path whose
-  route ends in persistent storage never passes, and a `survive` path that passes ends at the same
-  place both times. A write does pass if its route reaches a file, or a free name for one, in the
-  right storage and at the same place both times.
-- Each entry that's staged beneath a later attachment point is in the list of hidden ones, and
-  looking up a place there finds only what the covering area has.
+The proofs are against a model of path resolution (src/model.stet) and a definition of when a need is
+met (src/meaning.stet), which call none of the program's code. They start from the staged names
+and the needs as they've been read into memory.
 
-The compiler checks that only main and the reader of staged folders do any input or output. At run
-time, the program can only read what its command line names, and can't change any file.
+Proved, for every kiosk, path and need:
+- **Routes.** A path ends where the model says, at the start that was asked for. So an absolute link
+  starts again from the kiosk's root, any other link from its own folder, and the root is its own
+  parent. Following a path always ends, after at most 40 links, and follows only links that the kiosk
+  has at that start.
+- **`mkdir`** makes a folder only if the need says so, and never in a read-only area or over
+  something that's there.
+- **Verdicts.** A need passes if it's met as the table above says, and only then. So an `erase` path
+  that lands in persistent storage never passes, and a `survive` path that passes lands at the same
+  place in persistent storage at both starts. Checking a need always ends, whatever loops links make.
+- **Folders.** If a folder passes `erase` or `survive`, every path that goes down from it either
+  fails or lands in the right storage, whatever links it meets. That doesn't cover a path that has
+  `..` in it, or that makes further folders as it goes.
+- **Restarts.** Nothing that's staged in scratch space affects where a path leads after a restart, or
+  whether a need is met then.
+- **Attaching.** An area is attached just when its point leads to a folder after a restart and covers
+  no earlier area. It's attached at that folder, and the point leads there at the first start too.
+- **Hidden files.** The list has every entry that's staged beneath a later attachment point, and
+  nothing else. Looking up a place there finds only what the covering area has.
+- **The outcome.** The report's text for a need starts with `ok` if it passed, and with `FAIL` if not.
+  Apart from `--help`, the program exits with 0 only if every need that it read is met on the kiosk
+  that it assembled.
+
+The compiler checks that only main and the reader of staged folders do any input or output, and that
+they change no file. At run time, the program can only read what its command line names.
 
 Only tested:
-- That a route is the one that Linux takes. test/kernel.py makes the writes for real in 500 random
-  kiosks, and compares the verdicts, landing places and hidden files with the kernel's.
-- Checking what's inside a folder (and that this ends), choosing where an area is attached, reading
-  the staged folders and the needs, the report and the exit codes.
+- That the model is what Linux does. test/kernel.py makes the writes for real in 500 random kiosks,
+  and compares the verdicts, landing places and hidden files with the kernel's. It also tries both
+  sides of the limits on links, names and paths. It's skipped on a kernel older than 5.6.
+- Reading the staged folders, the needs and the command line, and attaching each option's folder in
+  order as the right kind of area.
+- Which fault and which start a failure is reported with, the order of a route's links, that no
+  hidden entry is listed twice, the rest of the report's wording, and the other rules on exit codes.
 
 The staged names are held in memory. A million files with a need for each took 3 s and 500 MB.
