@@ -74,32 +74,34 @@ Owners and permissions aren't checked. NOTES.md has the other assumptions.
 
 ## What's proved, and what's tested
 
-The proofs are against a model of path resolution (src/model.stet) and a definition of when a need is
-met (src/meaning.stet), which call none of the program's code. They start from the staged names
+The proofs are against a model of path resolution (src/model.stet) and a definition of when a need
+is met (src/meaning.stet), which call none of the program's code. They start from the staged names
 and the needs as they've been read into memory.
 
 Proved, for every kiosk, path and need:
 - **Routes.** A path ends where the model says, at the start that was asked for. So an absolute link
   starts again from the kiosk's root, any other link from its own folder, and the root is its own
-  parent. Following a path always ends, after at most 40 links, and follows only links that the kiosk
-  has at that start.
+  parent. Following a path always ends, after at most 40 links, and follows only links that the
+  kiosk has at that start.
 - **`mkdir`** makes a folder only if the need says so, and never in a read-only area or over
   something that's there.
-- **Verdicts.** A need passes if it's met as the table above says, and only then. So an `erase` path
+- **Verdicts.** A need passes if it's met as "Needs" above says, and only then. So an `erase` path
   that lands in persistent storage never passes, and a `survive` path that passes lands at the same
-  place in persistent storage at both starts. Checking a need always ends, whatever loops links make.
+  place in persistent storage at both starts. Checking a need always ends, whatever loops links
+  make.
 - **Folders.** If a folder passes `erase` or `survive`, every path that goes down from it either
   fails or lands in the right storage, whatever links it meets. That doesn't cover a path that has
   `..` in it, or that makes further folders as it goes.
-- **Restarts.** Nothing that's staged in scratch space affects where a path leads after a restart, or
-  whether a need is met then.
-- **Attaching.** An area is attached just when its point leads to a folder after a restart and covers
-  no earlier area. It's attached at that folder, and the point leads there at the first start too.
+- **Restarts.** Nothing that's staged in scratch space affects where a path leads after a restart,
+  or whether that place and all inside it suit the need.
+- **Attaching.** An area is attached just when its point leads to a folder after a restart and
+  covers no earlier area. It's attached at that folder, and the point leads there at the first start
+  too.
 - **Hidden files.** The list has every entry that's staged beneath a later attachment point, and
   nothing else. Looking up a place there finds only what the covering area has.
-- **The outcome.** The report's text for a need starts with `ok` if it passed, and with `FAIL` if not.
-  Apart from `--help`, the program exits with 0 only if every need that it read is met on the kiosk
-  that it assembled.
+- **The outcome.** The report's text for a need starts with `ok` if it passed, and with `FAIL` if
+  not. Once it has accepted its command line, the program exits with 0 only if every need that it
+  read is met on the kiosk that it assembled.
 
 The compiler checks that only main and the reader of staged folders do any input or output, and that
 they change no file. At run time, the program can only read what its command line names.
