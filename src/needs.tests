@@ -52,3 +52,7 @@ test "every need is read as it was written, whatever bytes its path has" (lines:
   expect parse(contents).map(it => (it.kind, system.raw_name_bytes(it.path), it.makes_folders))
     == expected
 }
+
+test "a backslash before each byte of a letter, as Perl's quotemeta writes, names that letter" {
+  expect parse(concat([`erase /tmp/caf\`, [0xc3], `\`, [0xa9]]))[0].path == "/tmp/café"
+}
