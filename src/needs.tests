@@ -56,3 +56,34 @@ test "every need is read as it was written, whatever bytes its path has" (lines:
 test "a backslash before each byte of a letter, as Perl's quotemeta writes, names that letter" {
   expect parse(concat([`erase /tmp/caf\`, [0xc3], `\`, [0xa9]]))[0].path == "/tmp/café"
 }
+
+type Quoting = backslash | single | double
+type Piece = letter(Char) | byte(u8)
+
+fn quoted(byte: u8, quoting: Quoting) -> List<u8> {
+  match quoting {
+    :single if byte != '\'' => concat(["'", [byte], "'"])
+    :double if byte is not '"' | '\\' => concat([`"`, [byte], `"`])
+    else => concat([`\`, [byte]])
+  }
+}
+
+// Names are compared as text, so a path with the right bytes could still miss a staged link.
+test "a path has the same text as a staged name with its bytes, however they're quoted" (
+  pieces: List<Piece>,
+  quotings: [Quoting; 5],
+) {
+  var path: List<u8> = ['/']
+  for piece in pieces {
+    match piece {
+      :letter(char) => path.extend("{char}")
+      :byte(byte) => path.push(byte)
+    }
+  }
+
+  // No path has a zero byte, and a line feed would end the line.
+  path.retain(byte => byte != 0 and byte != '\n')
+  var line = copy "erase ".bytes
+  for at, byte in path { line.append(quoted(byte, quotings[at % quotings.size])) }
+  expect parse(line) == [Need { kind: :erase, path: system.decode_file_name(path) }]
+}
