@@ -47,5 +47,6 @@ fn parse_line(line: Str) -> Need? {
   if makes_folders and words[2..] != ["mkdir"] { fail Mistake.extra_words }
   if makes_folders and kind == :read { fail Mistake.mkdir_to_read }
 
-  Need { kind, path, makes_folders }
+  // Removing quotes can join the bytes of a letter, which then has to be spelled as it's staged.
+  Need { kind, path: system.decode_file_name(system.raw_name_bytes(path)), makes_folders }
 }
