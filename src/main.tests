@@ -111,3 +111,10 @@ test "one need that fails is enough, wherever it is in the file" with scenarios 
       and result.stdout.ends_with("3 needs, 1 failed, 3 hidden entries\n")
   })
 }
+
+test "a comment that ends in a lone carriage return doesn't hide the next need" with scenarios {
+  with_staging(() => {
+    expect run_survey("# Passenger data\rerase /data/scan\r")
+      == refusal("needs:1: a line has to end with LF or CR LF, and not with CR alone")
+  })
+}
