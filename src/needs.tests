@@ -87,3 +87,26 @@ test "a path has the same text as a staged name with its bytes, however they're 
   for at, byte in path { line.append(quoted(byte, quotings[at % quotings.size])) }
   expect parse(line) == [Need { kind: :erase, path: system.decode_file_name(path) }]
 }
+
+type LineEnding = lf | crlf | cr
+data Line { has_need: Bool, has_comment: Bool, ending: LineEnding }
+
+test "no need is dropped in silence, however the lines end" (lines: List<Line>) {
+  var contents = ""
+  for line in lines {
+    if line.has_need { contents.add("erase /a ") }
+    if line.has_comment { contents.add("# note") }
+    contents.add(match line.ending {
+      :lf => "\n"
+      :crlf => "\r\n"
+      :cr => "\r"
+    })
+  }
+
+  needs = parse(contents) catch _ {
+    expect lines.any(line => line.ending == :cr)
+    return
+  }
+
+  expect needs == List.filled(lines.count(line => line.has_need), Need { kind: :erase, path: "/a" })
+}
