@@ -14,6 +14,7 @@ pub data Need { kind: Kind, path: Text, makes_folders: Bool = false }
 
 pub table Mistake | description: Str {
   bad_quoting     | "a quote or an escape is unfinished or invalid"
+  lone_return     | "a line has to end with LF or CR LF, and not with CR alone"
   unknown_need    | "expected survive, erase, write or read"
   no_path         | "expected a path after the need"
   relative_path   | "the path has to start with /"
@@ -37,7 +38,13 @@ pub fn parse(contents: [u8]) -> List<Need> {
 
 // Returns none for a blank line or a comment.
 fn parse_line(line: Str) -> Need? {
-  words = shlex.split(line, skip_comments: true) else fail Mistake.bad_quoting
+  words = words_of(line) else fail Mistake.bad_quoting
+
+  // An editor starts a new line at a lone CR, but a comment runs past it, and could swallow needs.
+  if line.has('\r') and words_of(line.replace("\r", "\n"))?.size != words.size {
+    fail Mistake.lone_return
+  }
+
   kind = Kind.from_name(try words.first()) else fail Mistake.unknown_need
   path = words.get(1) else fail Mistake.no_path
   if not path.starts_with("/") { fail Mistake.relative_path }
@@ -50,3 +57,5 @@ fn parse_line(line: Str) -> Need? {
   // Removing quotes can join the bytes of a letter, which then has to be spelled as it's staged.
   Need { kind, path: system.decode_file_name(system.raw_name_bytes(path)), makes_folders }
 }
+
+fn words_of(line: Str) -> List<Text>? { shlex.split(line, skip_comments: true) }

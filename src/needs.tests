@@ -10,6 +10,11 @@ test "a path that isn't UTF-8 keeps its bytes" {
   expect system.raw_name_bytes(parse(concat(["read /", [0xff]]))[0].path) == ['/', 0xff]
 }
 
+test "a carriage return that hides nothing is allowed" {
+  expect parse("# note\r\r\nread '/Icon\r'\r\nread /a\\\rb # note\r").map(need => need.path)
+    == ["/Icon\r", "/a\rb"]
+}
+
 test "a mistake is reported with its line" {
   expect parse("\nkeep /a") fails BadLine { number: 2, mistake: :unknown_need }
   expect parse("erase") fails BadLine { number: 1, mistake: :no_path }
