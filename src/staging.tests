@@ -32,3 +32,9 @@ test "a folder that can't be read fails the survey" {
   file_details.chmod("stage/private", each(0o000, 0o100))
   expect read_tree("stage") fails io.Error { reason: :denied, .. }
 }
+
+test "a folder that can't be read is named with its staged folder" {
+  Fs.files["stage/data/a"] = []
+  file_details.chmod("stage/data", 0o000)
+  expect read_tree("stage") fails io.Error { path: "stage/data", reason: :denied, .. }
+}
