@@ -38,3 +38,24 @@ test "a folder that can't be read is named with its staged folder" {
   file_details.chmod("stage/data", 0o000)
   expect read_tree("stage") fails io.Error { path: "stage/data", reason: :denied, .. }
 }
+
+test "whatever can't be read is named by its path on the build computer" {
+  Fs.files["stage/a/b/file"] = []
+  folder = each("stage", "stage/a", "stage/a/b")
+  file_details.make_symlink("/tmp", system.any_path("{folder}/link"))
+
+  is_link_at_fault = each(false, true)
+  if is_link_at_fault {
+    FileInfo.read_link_in.answer_next(:failed(:denied))
+  } else {
+    file_details.chmod(system.any_path(folder), each(0o000, 0o100, 0o400))
+  }
+
+  _ = read_tree(system.any_path(each("stage", "stage/"))) catch e {
+    expect e.path.trim_suffix("/") == if is_link_at_fault { "{folder}/link" } else { folder }
+    expect e.reason == :denied
+    return
+  }
+
+  panic("the folder was read")
+}
