@@ -13,9 +13,10 @@ pub fn read_tree(staged: Path) -> Tree uses files.read {
       :found(kind) => {
         names = system.decode_file_name(found.relative_path).split('/').map(name => Text(name))
         last = names.size - 1
-        tree.add(copy names[..last], names[last], entry_of(found, kind))
+        entry = entry_of(found, kind) catch e { fail unreadable(staged, found, e.reason) }
+        tree.add(copy names[..last], names[last], entry)
       }
-      :failed(reason) => fail file_trees.error_at(found, reason)
+      :failed(reason) => fail unreadable(staged, found, reason)
       :leaving(..) => {}
     }
 
@@ -33,4 +34,10 @@ fn entry_of(found: file_trees.WalkEntry, kind: system.FileKind) -> Entry {
     :pipe | :socket | :char_device | :block_device => :special
     :unknown => fail file_trees.error_at(found, :unsupported)
   }
+}
+
+// The walk's own errors don't say which staged folder an entry is in.
+fn unreadable(staged: Path, found: file_trees.WalkEntry, reason: system.FsError) -> io.Error {
+  below = system.decode_file_name(found.relative_path)
+  io.Error { path: "{staged.display().trim_suffix("/")}/{below}", reason }
 }

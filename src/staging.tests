@@ -41,19 +41,20 @@ test "a folder that can't be read is named with its staged folder" {
 
 test "whatever can't be read is named by its path on the build computer" {
   Fs.files["stage/a/b/file"] = []
-  folder = each("stage", "stage/a", "stage/a/b")
-  file_details.make_symlink("/tmp", system.any_path("{folder}/link"))
 
-  is_link_at_fault = each(false, true)
-  if is_link_at_fault {
-    FileInfo.read_link_in.answer_next(:failed(:denied))
-  } else {
-    file_details.chmod(system.any_path(folder), each(0o000, 0o100, 0o400))
-  }
+  // Mode 0o400 lets a folder be listed but not entered, so the walk stops at the first thing in it
+  // that it opens. For the staged folder, that's the folder itself.
+  (folder, first_opened) =
+    each(("stage", "stage"), ("stage/a", "stage/a/b"), ("stage/a/b", "stage/a/b/link"))
+  link = "{folder}/link"
+  file_details.make_symlink("/tmp", system.any_path(link))
+
+  (mode, culprit) = each((0o000, folder), (0o100, folder), (0o400, first_opened), (0o700, link[..]))
+  file_details.chmod(system.any_path(folder), u32(mode))
+  if mode == 0o700 { FileInfo.read_link_in.answer_next(:failed(:denied)) }
 
   _ = read_tree(system.any_path(each("stage", "stage/"))) catch e {
-    expect e.path.trim_suffix("/") == if is_link_at_fault { "{folder}/link" } else { folder }
-    expect e.reason == :denied
+    expect e.path.trim_suffix("/") == culprit and e.reason == :denied
     return
   }
 
