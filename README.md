@@ -67,8 +67,11 @@ Each line has a need and an absolute path. Words are quoted as in a shell, and `
 
 - A file that's written needn't exist yet, but its folder has to. Put `mkdir` after the path if the
   application makes its folders first, as `mkdir -p` does.
-- A path that ends in `/` is a folder. Its need then also holds for all that's inside it, so a link
-  or an attachment point in there that leads to the wrong storage fails it.
+- A path that ends in `/` is a folder, and any other path fails if it leads to one, even for `read`.
+- A folder's need also holds for all that's inside it at each start, so a link or an attachment point
+  in there that leads to the wrong storage fails it. What a restart wipes is no longer inside it, so
+  `read` of a folder passes even if its files vanish. Give such a file a need of its own.
+- A write to a device, a named pipe or a socket fails.
 
 Owners and permissions aren't checked. NOTES.md has the other assumptions.
 
@@ -87,7 +90,8 @@ Proved, for every kiosk, path and need:
   something that's there.
 - **Verdicts.** A need passes if it's met as "Needs" above says, and only then. So an `erase` path
   that lands in persistent storage never passes, and a `survive` path that passes lands at the same
-  place in persistent storage at both starts. Checking a need always ends, whatever loops links
+  place in persistent storage at both starts. Only the place where a path ends is judged, and not
+  the folders that `mkdir` makes before a `..`. Checking a need always ends, whatever loops links
   make.
 - **Folders.** If a folder passes `erase` or `survive`, every path that goes down from it either
   fails or lands in the right storage, whatever links it meets. That doesn't cover a path that has
@@ -112,6 +116,8 @@ Only tested:
   sides of the limits on links, names and paths. It's skipped on a kernel older than 5.6.
 - Reading the staged folders, the needs and the command line, and attaching each option's folder in
   order as the right kind of area.
+- That the report prints every need and every hidden entry, and that the program does exit with 0
+  when every need is met.
 - Which fault and which start a failure is reported with, the order of a route's links, that no
   hidden entry is listed twice, the rest of the report's wording, and the other rules on exit codes.
 
