@@ -12,8 +12,18 @@
   that saves by renaming a new file over the old one replaces the link instead, so give that file's
   folder a need too.
 - **Should `read` of a folder fail if a restart empties it?** It doesn't: each start is held to what
-  the folder has then, so `read /tmp/` passes though its staged files vanish. Give such a file a
-  need of its own.
+  the folder has then, so `read /tmp/` passes though its staged files vanish. So does
+  `read /opt/app/` with scratch space attached at /opt/app/templates. Give such a file a need of its
+  own.
+- **Should a file with no needs be refused?** It isn't, so that hidden files can be listed alone. But
+  if the script that writes the needs fails and leaves nothing, the survey exits with 0.
+- **Should `erase` fail if `mkdir` leaves a folder in persistent storage on the way?** It doesn't,
+  since only the path's end is judged. `erase /data/ABC123/../../tmp/scan mkdir` passes, and
+  /data/ABC123 is kept.
+- **Should a path with `*` or `$` be refused?** It's taken as written, with no wildcards or
+  variables. So `erase /tmp/*` passes even if /tmp/scans links to /data. `erase /tmp/` finds that.
+- **Should /dev, /proc, /sys and /run be special?** They have only what's staged or attached there.
+  So if the root is persistent, `survive /run/state` passes unless scratch space is attached at /run.
 - **Are hidden files a failure?** They're listed, but don't change the exit code.
 
 ## Rules that must always hold
@@ -36,11 +46,15 @@
   there when its path is followed after the restart.
 - An entry inside a need's folder is followed from its own folder, so the links on the way to that
   folder don't count toward its limit of 40.
-- A write to a device, a named pipe or a socket fails its need, as its data could go anywhere.
-- /dev, /proc and /sys have only what's staged there.
-- A path has no wildcards or variables. A name can have 255 bytes and a path 4,095, as on Linux.
+- A name can have 255 bytes and a path 4,095, as on Linux.
+- A line of needs ends with LF or CR LF. It's refused if more words follow a lone CR in a comment.
+- A byte that isn't UTF-8 is written in a need as itself, and `$'\xff'` is refused. The private-use
+  characters U+10FE80 to U+10FEFF have to be written as themselves too, since as `$'\U…'` they're
+  taken for such bytes.
 - Each area is a separate copy of all that's in its staged folder, even if another area is staged
   inside it or in the same folder, or the build computer has something mounted there.
+- The staged folders mustn't change during a survey. A folder that's removed or moved meanwhile may
+  be left out without a warning.
 - A staged folder that the command line names may be a link. No link inside it is followed on the
   build computer.
 - A need that's met shows where its path lands after a restart.
