@@ -118,3 +118,71 @@ test "a comment that ends in a lone carriage return doesn't hide the next need" 
       == refusal("needs:1: a line has to end with LF or CR LF, and not with CR alone")
   })
 }
+
+fn with_files(paths: [Str], scene: fn()) {
+  files: List<(Str, [u8])> = paths.map(path => (path, "".bytes))
+  scenarios.run(main, autostart: false, files: files, scene)
+}
+
+fn with_spool(scene: fn()) {
+  paths = ["system/data/.keep", "system/tmp/.keep", "data/spool/old.log", "scratch/welcome.txt"]
+  with_files(paths, scene)
+}
+
+const hidden_keeps = """
+  Hidden beneath /data:
+    system/data/.keep
+
+  Hidden beneath /tmp:
+    system/tmp/.keep
+  """
+
+test "a folder that's read names what a restart wipes from an area inside it" with scenarios {
+  paths = [
+    "system/opt/app/bin/kiosk",
+    "system/opt/app/templates/.keep",
+    "templates/pass.html",
+    "templates/fonts/bold.ttf",
+    "templates/fonts/plain.ttf",
+  ]
+
+  with_files(paths, () => {
+    stdout = """
+      FAIL  read /opt/app/
+            after a restart, through /opt/app/templates/fonts: there's nothing to read
+              ends at /opt/app/templates/fonts (scratch)
+            after a restart, through /opt/app/templates/pass.html: there's nothing to read
+              ends at /opt/app/templates/pass.html (scratch)
+      ok    read /opt/app/bin/ -> /opt/app/bin (system)
+
+      Hidden beneath /opt/app/templates:
+        system/opt/app/templates/.keep
+
+      2 needs, 1 failed, 1 hidden entry
+
+      """
+    arguments = "--system system / --scratch templates /opt/app/templates"
+    expect run_survey("read /opt/app/\nread /opt/app/bin/\n", arguments)
+      == CommandResult { exit_code: 1, stdout }
+  })
+}
+
+test "only a folder that's read has to keep its staged files" with scenarios {
+  with_spool(() => {
+    stdout = """
+      FAIL  read /tmp/
+            after a restart, through /tmp/welcome.txt: there's nothing to read
+              ends at /tmp/welcome.txt (scratch)
+      ok    erase /tmp/ -> /tmp (scratch)
+      ok    write /tmp/ -> /tmp (scratch)
+      ok    read /data/ -> /data (persistent)
+
+      {hidden_keeps}
+
+      4 needs, 1 failed, 2 hidden entries
+
+      """
+    expect run_survey("read /tmp/\nerase /tmp/\nwrite /tmp/\nread /data/\n")
+      == CommandResult { exit_code: 1, stdout }
+  })
+}

@@ -1,4 +1,5 @@
 import ./samples { area, place, sample }
+import ./tree
 
 // Returns the faults of the need on this line, at the first start and after a restart.
 fn faults(kiosk: Kiosk, line: Str) -> (List<Fault>, List<Fault>) {
@@ -82,8 +83,34 @@ test "links that go round in a folder are each checked once" {
     == ([:blocked(:too_many_links)], [:blocked(:too_many_links)])
 }
 
-test "a folder that's read is held to what it has at each start" {
+test "a folder that's read has to keep all that it has at the first start" {
   kiosk = sample(system: ["etc/seed -> /tmp/seed"], scratch: ["seed"])
-  expect faults(kiosk, "read /tmp/") == ([], [])
+  expect faults(kiosk, "read /tmp/") == ([], [:missing])
   expect faults(kiosk, "read /etc/") == ([], [:missing])
+  expect faults(sample(), "read /tmp/") == ([], [])
+}
+
+// Returns the entries that a need's findings name after a restart.
+fn lost(kiosk: Kiosk, line: Str) -> List<Text> {
+  findings = check(kiosk, needs.parse(line)[0]).filter(it => it.start == :restart)
+  findings.filter_map(it => it.via).map(via => tree.path_of(via))
+}
+
+test "each lost entry is named once, without its contents, however many links lead to it" {
+  kiosk = sample(
+    system: ["app/a -> /tmp", "app/b/c -> ../../tmp", "etc/fonts -> /tmp/fonts"],
+    data: ["kept"],
+    scratch: ["empty/", "fonts/bold.ttf", "link -> /data", "pipe|"],
+  )
+
+  expect lost(kiosk, each("read /tmp/", "read /app/"))
+    == ["/tmp/empty", "/tmp/fonts", "/tmp/link", "/tmp/pipe"]
+  expect lost(kiosk, "read /etc/") == ["/etc/fonts"]
+  expect faults(kiosk, "read /tmp/fonts/") == ([], [:blocked(:missing_folder)])
+}
+
+test "a lost entry is named even if the need fails in another way" {
+  kiosk = sample(system: ["broken -> /gone"], scratch: ["a", "loop -> loop"])
+  expect faults(kiosk, "read /tmp/") == ([:blocked(:too_many_links)], [:missing, :missing])
+  expect lost(kiosk, "read /") == ["/broken", "/tmp/a", "/tmp/loop"]
 }
