@@ -27,6 +27,23 @@ pub proof fn nothing_leaks_from_a_folder(kiosk: Kiosk, need: Need, start: Start,
   walk_stays_allowed(kiosk, need.kind, start, top.place, [], Walk { ..probe, names }, probe, names)
 }
 
+// If a folder passes `read`, every path that opens something by going down from it at the first
+// start opens the same thing after a restart, whatever links it meets.
+pub proof fn nothing_vanishes_from_a_folder(kiosk: Kiosk, need: Need, names: [Name]) {
+  spec top = meaning.landing(kiosk, need, :first)
+
+  require need.kind == :read, not need.makes_folders
+  require meaning.is_met(kiosk, need), top.end == :found(:folder), goes_down(names)
+
+  spec walk = Walk { place: top.place, names }
+  spec opened = model.finish(kiosk, :first, false, walk)
+  claim meaning.landing(kiosk, need, :restart) == top
+  claim if opened.end is :found(_) { model.finish(kiosk, :restart, false, walk) == opened }
+
+  first_start_walks_alike(kiosk, Walk { place: [], names: need.path.parts('/') })
+  walk_loses_nothing(kiosk, top.place, [], walk, Walk { place: top.place, names: [] }, names)
+}
+
 pub spec fn goes_down(names: [Name]) -> Bool {
   every name in names { name != ".." and not name.has('/') }
 }
@@ -40,10 +57,17 @@ pub proof fn restart_ignores_scratch(a: Kiosk, b: Kiosk, path: Str, makes_folder
   walks_ignore_scratch(a, b, makes_folders, Walk { place: [], names: path.parts('/') })
 }
 
-// Nor on whether a need is met then, even by all that's inside its folder.
+// Nor on whether a need is met then, even by all that's inside its folder. But a folder that's read
+// fails for what it loses, so there what's staged in scratch space can hurt, though it never helps.
 pub proof fn verdict_ignores_scratch(a: Kiosk, b: Kiosk, need: Need) {
   require differ_only_in_scratch(a, b)
-  claim meaning.is_met_at(a, need, :restart) == meaning.is_met_at(b, need, :restart)
+  claim if need.kind != :read or not need.path.ends_with("/") {
+    meaning.is_met_at(a, need, :restart) == meaning.is_met_at(b, need, :restart)
+  }
+
+  claim if has_empty_scratch(b) and meaning.is_met_at(a, need, :restart) {
+    meaning.is_met_at(b, need, :restart)
+  }
 
   // The path leads to the same place in both, and what holds inside one folder holds in the other.
   restart_ignores_scratch(a, b, need.path, need.makes_folders)
@@ -58,6 +82,12 @@ pub spec fn differ_only_in_scratch(a: Kiosk, b: Kiosk) -> Bool {
     one.point == other.point
       and one.area.storage == other.area.storage
       and (one.area.storage == :scratch or identical(one.area.tree, other.area.tree))
+  }
+}
+
+pub spec fn has_empty_scratch(kiosk: Kiosk) -> Bool {
+  every it in kiosk.attachments {
+    it.area.storage != :scratch or it.area.tree.folders.is_empty()
   }
 }
 

@@ -71,7 +71,8 @@ pub spec fn entry_suits(
   name: Name,
 ) -> Bool {
   match model.entry(kiosk, start, folder + [name]) {
-    none => true
+    // A folder that's read mustn't lose anything that it had at the first start.
+    none => kind != :read or model.entry(kiosk, :first, folder + [name]) is none
     some(:file) => allows(kind, model.storage(kiosk, folder + [name]))
     some(_) => suits(kiosk, kind, opened(kiosk, start, folder, name))
   }

@@ -21,8 +21,11 @@ proof fn lookups_ignore_scratch(a: Kiosk, b: Kiosk, place: [Name]) {
 
 proof fn entries_ignore_scratch(a: Kiosk, b: Kiosk, kind: Kind, folder: [Name], name: Name) {
   require differ_only_in_scratch(a, b)
-  claim meaning.entry_suits(a, kind, :restart, folder, name)
-    == meaning.entry_suits(b, kind, :restart, folder, name)
+  claim if (kind != :read or has_empty_scratch(b))
+      and meaning.entry_suits(a, kind, :restart, folder, name) {
+    meaning.entry_suits(b, kind, :restart, folder, name)
+  }
+
   claim meaning.subfolder(a, :restart, folder, name) == meaning.subfolder(b, :restart, folder, name)
 
   lookups_ignore_scratch(a, b, folder + [name])
@@ -44,11 +47,12 @@ proof fn descents_ignore_scratch(a: Kiosk, b: Kiosk, top: [Name], names: [Name])
 
 proof fn contents_ignore_scratch(a: Kiosk, b: Kiosk, kind: Kind, top: [Name]) {
   require differ_only_in_scratch(a, b)
-  claim if meaning.holds_throughout(a, kind, :restart, top) {
-    meaning.holds_throughout(b, kind, :restart, top)
-  }
 
-  if meaning.holds_throughout(a, kind, :restart, top) {
+  spec carries_over =
+    (kind != :read or has_empty_scratch(b)) and meaning.holds_throughout(a, kind, :restart, top)
+  claim if carries_over { meaning.holds_throughout(b, kind, :restart, top) }
+
+  if carries_over {
     prove every descent: meaning.Descent {
       if meaning.descend(b, :restart, top, descent.names) is some(folder) {
         every name: Name { meaning.entry_suits(b, kind, :restart, folder, name) }
@@ -65,7 +69,7 @@ proof fn contents_ignore_scratch(a: Kiosk, b: Kiosk, kind: Kind, top: [Name]) {
 }
 
 proof fn first_start_walks_alike(kiosk: Kiosk, walk: Walk) {
-  require walk.made == [], model.finish(kiosk, :restart, false, walk).end == :found(:folder)
+  require walk.made == [], model.finish(kiosk, :restart, false, walk).end is :found(_)
   decreases (max(40 - walk.link_count, 0), walk.names.size)
   claim model.finish(kiosk, :first, false, walk) == model.finish(kiosk, :restart, false, walk)
 
@@ -89,13 +93,7 @@ proof fn walk_stays_allowed(
   rest: [Name],
 ) {
   require meaning.holds_throughout(kiosk, kind, start, top), goes_down(rest)
-  require walk.place == probe.place,
-    walk.names == probe.names + rest,
-    walk.link_count >= probe.link_count >= 0
-  require walk.made == [],
-    probe.made == [],
-    walk.end == :found(:folder),
-    probe.end == :found(:folder)
+  require is_probe_of(probe, walk, rest)
 
   spec probed = model.finish(kiosk, start, false, probe)
 
@@ -139,6 +137,73 @@ proof fn walk_stays_allowed(
   }
 }
 
+// The same induction, for a folder that's read. The probe is the check that's made after a restart.
+proof fn walk_loses_nothing(
+  kiosk: Kiosk,
+  top: [Name],
+  descent: [Name],
+  walk: Walk,
+  probe: Walk,
+  rest: [Name],
+) {
+  require meaning.holds_throughout(kiosk, :read, :restart, top), goes_down(rest)
+  require is_probe_of(probe, walk, rest)
+
+  spec probed = model.finish(kiosk, :restart, false, probe)
+
+  require probed.end is :found(_)
+  require probed.end != :found(:folder)
+    or meaning.descend(kiosk, :restart, top, descent) == probed.place
+  decreases (rest.size, max(40 - walk.link_count, 0), probe.names.size)
+
+  spec opened = model.finish(kiosk, :first, false, walk)
+  claim if opened.end is :found(_) { model.finish(kiosk, :restart, false, walk) == opened }
+
+  if probe.names.size > 0 {
+    next = model.step(kiosk, :restart, false, walk)
+    next_probe = model.step(kiosk, :restart, false, probe)
+    steps_agree(kiosk, :restart, walk, probe, rest)
+    restart_only_removes(kiosk, walk.place + [walk.names[0]])
+    prove walk.names[0] == probe.names[0]
+    prove model.step(kiosk, :first, false, walk) == next
+    if next.end == :found(:folder) {
+      walk_loses_nothing(kiosk, top, descent, next, next_probe, rest)
+    }
+  } else if rest.size > 0 {
+    name = rest[0]
+    next_probe = Walk { place: walk.place, names: [name] }
+    prove probed == probe and walk.names == [name] + rest[1..]
+    prove goes_down(rest[1..])
+    if name == "" or name == "." {
+      walk_loses_nothing(kiosk, top, descent, walk, next_probe, rest[1..])
+    } else if model.size_on_disk(name) <= 255 {
+      path = meaning.Descent { names: descent }
+      entry_was_checked(kiosk, :read, :restart, top, path, walk.place, name)
+      restart_only_removes(kiosk, walk.place + [name])
+      if model.entry(kiosk, :restart, walk.place + [name]) is not none | some(:file) {
+        parts_one(name, '/')
+        prove (descent + [name])[..descent.size] == descent
+        walk_loses_nothing(kiosk, top, descent + [name], walk, next_probe, rest[1..])
+      }
+    }
+  }
+}
+
+proof fn restart_only_removes(kiosk: Kiosk, place: [Name]) {
+  claim model.entry(kiosk, :restart, place) is none
+    or model.entry(kiosk, :restart, place) == model.entry(kiosk, :first, place)
+}
+
+spec fn is_probe_of(probe: Walk, walk: Walk, rest: [Name]) -> Bool {
+  walk.place == probe.place
+    and walk.names == probe.names + rest
+    and walk.link_count >= probe.link_count >= 0
+    and walk.made == []
+    and probe.made == []
+    and walk.end == :found(:folder)
+    and probe.end == :found(:folder)
+}
+
 proof fn entry_was_checked(
   kiosk: Kiosk,
   kind: Kind,
@@ -155,13 +220,7 @@ proof fn entry_was_checked(
 
 // Having more names to go, or more links behind it, can block a walk but can't turn it aside.
 proof fn steps_agree(kiosk: Kiosk, start: Start, walk: Walk, probe: Walk, rest: [Name]) {
-  require walk.place == probe.place,
-    walk.names == probe.names + rest,
-    walk.link_count >= probe.link_count >= 0
-  require walk.made == [],
-    probe.made == [],
-    walk.end == :found(:folder),
-    probe.end == :found(:folder)
+  require is_probe_of(probe, walk, rest)
   require probe.names.size > 0
 
   spec next = model.step(kiosk, start, false, walk)
