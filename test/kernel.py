@@ -95,6 +95,19 @@ class Kiosk:
                 return False
         return True
 
+    def lost_entries(self, path, seen):
+        """Lists what a restart takes from a folder, at any depth, but not from one that's lost too."""
+        folder, lost = land("first", path, FOLDER), []
+        if folder and folder not in seen and land("restart", path, FOLDER):
+            seen.add(folder)
+            for name in os.listdir("first" + folder):
+                entry = os.path.join(folder, name)
+                lost += self.lost_entries(entry, seen) if os.path.lexists("restart" + entry) else [entry]
+        return lost
+
+    def losses(self, kind, path):
+        return self.lost_entries(path, set()) if kind == "read" and path.endswith("/") else []
+
     def try_need(self, start, kind, path, makes_folders):
         names, made = path.split("/"), []
         for depth in range(1, len(names) - 1) if makes_folders else []:
@@ -114,6 +127,8 @@ class Kiosk:
     def verdict(self, kind, path, makes_folders):
         """Returns the landing place if the need is met, and otherwise the starts that fail."""
         first, restart = (self.try_need(start, kind, path, makes_folders) for start in STARTS)
+        if self.losses(kind, path):
+            restart = None
         if not (first and restart):
             return [start for start, place in zip(STARTS, (first, restart)) if not place]
         if kind == "survive" and first != restart:
@@ -138,9 +153,17 @@ def stage(rng, folder, depth=0):
             open(path, "w").close()
 
 
+def blocks(report):
+    return re.findall(r"^(?:ok|FAIL) .*\n(?:      .*\n)*", report, re.M)
+
+
+def reported_losses(block):
+    return re.findall(r"after a restart, through (\S+): there's nothing to read\n +ends at \1 ", block)
+
+
 def reported_verdicts(report):
     words = {"first": "at the first start", "restart": "after a restart"}
-    for block in re.findall(r"^(?:ok|FAIL) .*\n(?:      .*\n)*", report, re.M):
+    for block in blocks(report):
         if block.startswith("ok"):
             yield block.strip().split(" -> ")[1]
         else:
@@ -206,6 +229,11 @@ def compare(rng, tally):
     for need, verdict, reported in zip(needs, expected, reported_verdicts(run.stdout), strict=True):
         assert reported == verdict, (arguments, need, verdict, reported)
         tally[f"{need[0]} fails {verdict}" if isinstance(verdict, list) else f"{need[0]} ok"] += 1
+    for (kind, path, _), block in zip(needs, blocks(run.stdout)):
+        # Sorting by folder alone leaves each folder's entries in the report's order.
+        lost = sorted(kiosk.losses(kind, path), key=os.path.split)
+        assert sorted(reported_losses(block), key=os.path.dirname) == lost, (arguments, block, lost)
+        tally["lost"] += len(lost)
     assert run.returncode == any(isinstance(verdict, list) for verdict in expected), run
     hidden = [path.rstrip("/") for path in re.findall(r"^  (area\S+)", run.stdout, re.M)]
     assert sorted(hidden) == sorted(kiosk.hidden), (arguments, hidden, kiosk.hidden)
@@ -234,5 +262,5 @@ for seed in range(KIOSKS):
 
 # The kiosks have to be varied enough to mean something.
 print(sorted(tally.items()))
-assert tally["hidden"] > 100 and tally["can't attach"] > 5
+assert tally["hidden"] > 100 and tally["lost"] > 100 and tally["can't attach"] > 5
 assert all(tally[f"{kind} ok"] > 50 and tally[f"{kind} fails ['restart']"] > 0 for kind in ALLOWED)
