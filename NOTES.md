@@ -11,10 +11,6 @@
 - **Does a write follow a link in its last name?** It's taken to, as `open` does. An application
   that saves by renaming a new file over the old one replaces the link instead, so give that file's
   folder a need too.
-- **Should `read` of a folder fail if a restart empties it?** It doesn't: each start is held to what
-  the folder has then, so `read /tmp/` passes though its staged files vanish. So does
-  `read /opt/app/` with scratch space attached at /opt/app/templates. Give such a file a need of its
-  own.
 - **Should a file with no needs be refused?** It isn't, so that hidden files can be listed alone. But
   if the script that writes the needs fails and leaves nothing, the survey exits with 0.
 - **Should `erase` fail if `mkdir` leaves a folder in persistent storage on the way?** It doesn't,
@@ -35,6 +31,8 @@
 4. Nothing that's staged in scratch space is there after a restart.
 5. Every file beneath an attachment point is listed as hidden, and no path leads to one.
 6. The survey always ends, whatever loops the links make, and changes nothing on the build computer.
+7. If a folder passes `read`, everything that can be opened by going down from it at the first start
+   is still there after a restart.
 
 ## Other rules
 - If any staged folder can't be read, there's no report, even if no path goes through it or an area
@@ -46,6 +44,8 @@
   there when its path is followed after the restart.
 - An entry inside a need's folder is followed from its own folder, so the links on the way to that
   folder don't count toward its limit of 40.
+- A lost link is named like a lost folder, without what it led to. If the need's own folder is lost,
+  or its path has no final `/`, nothing inside it is named. Name order is that of the names' bytes.
 - A name can have 255 bytes and a path 4,095, as on Linux.
 - A line of needs ends with LF or CR LF. It's refused if more words follow a lone CR in a comment.
 - A byte that isn't UTF-8 is written in a need as itself, and `$'\xff'` is refused. The private-use

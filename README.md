@@ -69,8 +69,11 @@ Each line has a need and an absolute path. Words are quoted as in a shell, and `
   application makes its folders first, as `mkdir -p` does.
 - A path that ends in `/` is a folder, and any other path fails if it leads to one, even for `read`.
 - A folder's need also holds for all that's inside it at each start, so a link or an attachment point
-  in there that leads to the wrong storage fails it. What a restart wipes is no longer inside it, so
-  `read` of a folder passes even if its files vanish. Give such a file a need of its own.
+  in there that leads to the wrong storage fails it.
+- For `read`, all that's inside the folder at the first start also has to be there after a restart,
+  at any depth, and through links and attachment points. So `read /tmp/` fails if anything is staged
+  in that scratch space. Each lost entry is named, in name order within its folder, and a lost folder
+  is named without its contents. The other needs may lose their staged files.
 - A write to a device, a named pipe or a socket fails.
 
 Owners and permissions aren't checked. NOTES.md has the other assumptions.
@@ -94,10 +97,11 @@ Proved, for every kiosk, path and need:
   the folders that `mkdir` makes before a `..`. Checking a need always ends, whatever loops links
   make.
 - **Folders.** If a folder passes `erase` or `survive`, every path that goes down from it either
-  fails or lands in the right storage, whatever links it meets. That doesn't cover a path that has
-  `..` in it, or that makes further folders as it goes.
-- **Restarts.** Nothing that's staged in scratch space affects where a path leads after a restart,
-  or whether that place and all inside it suit the need.
+  fails or lands in the right storage, whatever links it meets. If a folder passes `read`, every
+  path that opens something by going down from it at the first start opens the same thing after a
+  restart. Neither covers a path that has `..` in it, or that makes further folders as it goes.
+- **Restarts.** Nothing that's staged in scratch space affects where a path leads after a restart.
+  Nor does it affect whether the need is met then, except that it can fail `read` of a folder.
 - **Attaching.** An area is attached just when its point leads to a folder after a restart and
   covers no earlier area. It's attached at that folder, and the point leads there at the first start
   too.
@@ -112,13 +116,14 @@ they change no file. At run time, the program can only read what its command lin
 
 Only tested:
 - That the model is what Linux does. test/kernel.py makes the writes for real in 500 random kiosks,
-  and compares the verdicts, landing places and hidden files with the kernel's. It also tries both
-  sides of the limits on links, names and paths. It's skipped on a kernel older than 5.6.
+  and compares the verdicts, landing places, lost entries and hidden files with the kernel's. It also
+  tries both sides of the limits on links, names and paths. It's skipped on a kernel older than 5.6.
 - Reading the staged folders, the needs and the command line, and attaching each option's folder in
   order as the right kind of area.
 - That the report prints every need and every hidden entry, and that the program does exit with 0
   when every need is met.
-- Which fault and which start a failure is reported with, the order of a route's links, that no
-  hidden entry is listed twice, the rest of the report's wording, and the other rules on exit codes.
+- Which fault and which start a failure is reported with, the order of a route's links, which lost
+  entries are named and in what order, that no hidden entry is listed twice, the rest of the report's
+  wording, and the other rules on exit codes.
 
 The staged names are held in memory. A million files with a need for each took 3 s and 500 MB.

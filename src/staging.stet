@@ -5,7 +5,8 @@ import system
 import ./tree { Entry, Tree }
 
 // Walks by open handles, and copies each link's text without following it. Fails if any part can't
-// be read, since a survey of the rest could pass what it shouldn't.
+// be read, since a survey of the rest could pass what it shouldn't. The walk visits each folder's
+// names in byte order, which the report relies on.
 pub fn read_tree(staged: Path) -> Tree uses files.read {
   var tree = Tree {}
   file_trees.walk_in(io.Folder.open_to_read(staged), found => {

@@ -6,7 +6,8 @@ pub type Place = List<Text>
 // `special` is a device, a named pipe or a socket.
 pub type Entry = file | folder | link(target: Text) | special
 
-// Each folder's entries by name. An empty folder needn't be listed.
+// Each folder's entries by name, in the order that they're added and reported. An empty folder
+// needn't be listed.
 pub data Tree { folders: Map<Place, Map<Text, Entry>> = Map() }
 
 pub fn Tree.add(edit self, folder: Place, name: Str, take entry: Entry) {

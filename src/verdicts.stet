@@ -114,6 +114,8 @@ fn check_contents(kiosk: Kiosk, kind: Kind, start: Start, top: Place) -> List<Fi
     invariant is_on_course(kiosk, kind, start, top, reached, pending, findings.is_empty())
 
     proof opening_counts(model.listings(kiosk), reached, pending, folder)
+    if kind == :read and start == :restart { findings.append(losses_in(kiosk, folder)) }
+
     entries = kiosk.entries_in(folder, start) else continue
     spec unopened = unopened_count(model.listings(kiosk), reached, pending)
     for name, entry in entries {
@@ -153,6 +155,29 @@ fn check_contents(kiosk: Kiosk, kind: Kind, start: Start, top: Place) -> List<Fi
 
   proof if findings.is_empty() { nothing_is_missed(kiosk, kind, start, top, reached) }
   findings
+}
+
+// Returns a finding for each entry that a restart wipes from a folder, but none for its contents.
+fn losses_in(kiosk: Kiosk, folder: Place) -> List<Finding> {
+  claim result.is_empty() == every name: Name { not is_lost(kiosk, folder, name) }
+
+  if kiosk.storage_at(folder) != :scratch { return [] }
+  entries = kiosk.entries_in(folder, :first) else return []
+  var findings = List<Finding>()
+  for name, _ in entries {
+    proof model.listed_is_entry(kiosk, :first, folder, name)
+    proof model.listed_is_entry(kiosk, :restart, folder, name)
+    prove is_lost(kiosk, folder, name)
+    route = routes.follow_from(kiosk, :restart, folder, name)
+    findings.push(Finding { start: :restart, route, fault: :missing, via: (copy folder) + [name] })
+  }
+
+  findings
+}
+
+spec fn is_lost(kiosk: Kiosk, folder: [Name], name: Name) -> Bool {
+  model.entry(kiosk, :first, folder + [name]) is not none
+    and model.entry(kiosk, :restart, folder + [name]) is none
 }
 
 fn fault_of(kiosk: Kiosk, kind: Kind, route: Route) -> Fault? {
