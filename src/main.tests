@@ -186,3 +186,28 @@ test "only a folder that's read has to keep its staged files" with scenarios {
       == CommandResult { exit_code: 1, stdout }
   })
 }
+
+const wildcard_advice = "a path can't have a wildcard (* or ?), so give the folder a need instead"
+
+test "a wildcard in a need's path is refused, even in quotes" with scenarios {
+  with_spool(() => {
+    expect run_survey("erase /tmp/*\n") == refusal("needs:1: {wildcard_advice}")
+    expect run_survey("erase /tmp/scan\nerase \"/tmp/scan-?.jpg\"\n")
+      == refusal("needs:2: {wildcard_advice}")
+  })
+}
+
+test "a comment may have a wildcard, and other characters are taken as written" with scenarios {
+  with_spool(() => {
+    stdout = """
+      ok    erase /tmp/$PNR[1].jpg -> /tmp/$PNR[1].jpg (scratch)
+
+      {hidden_keeps}
+
+      1 need, 0 failed, 2 hidden entries
+
+      """
+    expect run_survey("# Is /tmp/* wiped?\nerase /tmp/$PNR[1].jpg  # and *.png?\n")
+      == CommandResult { exit_code: 0, stdout }
+  })
+}

@@ -33,6 +33,14 @@ grep -qF 'link /var/\xff (system) -> /data/odd' out
 grep -qF 'ends at /outside (system)' out
 list_staging | diff before -
 
+# Only a need's own path is refused for a wildcard.
+mkdir -p 'root*/what?' 'area?'
+ln -s '/what?/*' 'root*/link'
+touch 'area?/*'
+echo 'read /link' > 'needs?'
+"$PROGRAM" --system 'root*' / --persistent 'area?' '/what?' 'needs?' > out
+grep -qxF 'ok    read /link -> /what?/* (persistent)' out
+
 # A report that's lost mustn't look like a pass.
 echo 'read /' > needs
 code=0
