@@ -27,6 +27,11 @@ pub data BadLine { number: Int, mistake: Mistake }
 
 // Words are quoted as in a shell, and # starts a comment. A path needn't be UTF-8.
 pub fn parse(contents: [u8]) -> List<Need> {
+  // A path that looks like a pattern is never checked as if it were one name.
+  claim if succeeds {
+    every need in result { not need.path.has('*') and not need.path.has('?') }
+  }
+
   var needs = List<Need>()
   for index, line in system.decode_file_name(contents).trim_prefix("\u{feff}").lines() {
     need = parse_line(line) catch mistake { fail BadLine { number: index + 1, mistake } }

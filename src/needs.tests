@@ -93,6 +93,25 @@ test "a path has the same text as a staged name with its bytes, however they're 
   expect parse(line) == [Need { kind: :erase, path: system.decode_file_name(path) }]
 }
 
+test "of all the bytes that a path can have, just * and ? are refused, however they're written" {
+  for number in 1..=255 {
+    byte = u8(number)
+    var spellings = Quoting.all.map(quoting => quoted(byte, quoting))
+    if byte == '\n' { spellings.clear() }  // It would end the line.
+    if byte < 0x80 { spellings.push(concat(["$'\\x{number.hex(2)}'"])) }
+    for spelling in spellings {
+      for (before, after) in [("/", ""), ("/a", "b/c mkdir")] {
+        contents = concat(["read /  # *?\nerase {before}", spelling, after])
+        if byte is '*' | '?' {
+          expect parse(contents) fails BadLine { number: 2, .. }
+        } else {
+          expect system.raw_name_bytes(parse(contents)[1].path)[before.size] == byte
+        }
+      }
+    }
+  }
+}
+
 type LineEnding = lf | crlf | cr
 data Line { has_need: Bool, has_comment: Bool, ending: LineEnding }
 
