@@ -16,8 +16,6 @@
 - **Should `erase` fail if `mkdir` leaves a folder in persistent storage on the way?** It doesn't,
   since only the path's end is judged. `erase /data/ABC123/../../tmp/scan mkdir` passes, and
   /data/ABC123 is kept.
-- **Should a path with `*` or `$` be refused?** It's taken as written, with no wildcards or
-  variables. So `erase /tmp/*` passes even if /tmp/scans links to /data. `erase /tmp/` finds that.
 - **Should /dev, /proc, /sys and /run be special?** They have only what's staged or attached there.
   So if the root is persistent, `survive /run/state` passes unless scratch space is attached at /run.
 - **Are hidden files a failure?** They're listed, but don't change the exit code.

@@ -67,6 +67,9 @@ Each line has a need and an absolute path. Words are quoted as in a shell, and `
 
 - A file that's written needn't exist yet, but its folder has to. Put `mkdir` after the path if the
   application makes its folders first, as `mkdir -p` does.
+- A path that has `*` or `?` in it is refused, quoted or not, so give its folder a need instead. Every
+  other character, such as `$` or `[`, is taken as written. Comments, staged names, links' targets
+  and the command line may have `*` and `?`.
 - A path that ends in `/` is a folder, and any other path fails if it leads to one, even for `read`.
 - A folder's need also holds for all that's inside it at each start, so a link or an attachment point
   in there that leads to the wrong storage fails it.
@@ -81,8 +84,8 @@ Owners and permissions aren't checked. NOTES.md has the other assumptions.
 ## What's proved, and what's tested
 
 The proofs are against a model of path resolution (src/model.stet) and a definition of when a need
-is met (src/meaning.stet), which call none of the program's code. They start from the staged names
-and the needs as they've been read into memory.
+is met (src/meaning.stet), which call none of the program's code. Except under "Wildcards", they
+start from the staged names and the needs as they've been read into memory.
 
 Proved, for every kiosk, path and need:
 - **Routes.** A path ends where the model says, at the start that was asked for. So an absolute link
@@ -107,6 +110,8 @@ Proved, for every kiosk, path and need:
   too.
 - **Hidden files.** The list has every entry that's staged beneath a later attachment point, and
   nothing else. Looking up a place there finds only what the covering area has.
+- **Wildcards.** No need that's read from the file has `*` or `?` in its path. That such a line is
+  refused, and not skipped, is only tested.
 - **The outcome.** The report's text for a need starts with `ok` if it passed, and with `FAIL` if
   not. Once it has accepted its command line, the program exits with 0 only if every need that it
   read is met on the kiosk that it assembled.

@@ -17,6 +17,7 @@ pub table Mistake | description: Str {
   lone_return     | "a line has to end with LF or CR LF, and not with CR alone"
   unknown_need    | "expected survive, erase, write or read"
   no_path         | "expected a path after the need"
+  wildcard        | "a path can't have a wildcard (* or ?), so give the folder a need instead"
   relative_path   | "the path has to start with /"
   zero_byte       | "a path can't have a zero byte"
   extra_words     | "only mkdir may follow the path (put quotes around a path that has spaces)"
@@ -51,7 +52,11 @@ fn parse_line(line: Str) -> Need? {
   }
 
   kind = Kind.from_name(try words.first()) else fail Mistake.unknown_need
-  path = words.get(1) else fail Mistake.no_path
+  unquoted = words.get(1) else fail Mistake.no_path
+
+  // Removing quotes can join the bytes of a letter, which then has to be spelled as it's staged.
+  path = system.decode_file_name(system.raw_name_bytes(unquoted))
+  if path.has('*') or path.has('?') { fail Mistake.wildcard }
   if not path.starts_with("/") { fail Mistake.relative_path }
   if path.has(0) { fail Mistake.zero_byte }
 
@@ -59,8 +64,7 @@ fn parse_line(line: Str) -> Need? {
   if makes_folders and words[2..] != ["mkdir"] { fail Mistake.extra_words }
   if makes_folders and kind == :read { fail Mistake.mkdir_to_read }
 
-  // Removing quotes can join the bytes of a letter, which then has to be spelled as it's staged.
-  Need { kind, path: system.decode_file_name(system.raw_name_bytes(path)), makes_folders }
+  Need { kind, path, makes_folders }
 }
 
 fn words_of(line: Str) -> List<Text>? { shlex.split(line, skip_comments: true) }

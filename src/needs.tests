@@ -19,6 +19,7 @@ test "a mistake is reported with its line" {
   expect parse("\nkeep /a") fails BadLine { number: 2, mistake: :unknown_need }
   expect parse("erase") fails BadLine { number: 1, mistake: :no_path }
   expect parse("erase tmp/a") fails BadLine { number: 1, mistake: :relative_path }
+  expect parse("erase *.jpg") fails BadLine { number: 1, mistake: :wildcard }
   expect parse("erase ''") fails BadLine { number: 1, mistake: :relative_path }
   expect parse("erase '/a") fails BadLine { number: 1, mistake: :bad_quoting }
   expect parse(concat(["erase /a", [0]])) fails BadLine { number: 1, mistake: :zero_byte }
@@ -32,6 +33,9 @@ test "any bytes give absolute paths or a mistake" (kind: Kind, rest: List<u8>) {
   expect needs.size > 0 and needs.all(need => need.path.starts_with("/"))
 }
 
+// A zero byte or a wildcard is refused, and a line feed would end the line.
+fn can_be_in_path(byte: u8) -> Bool { byte is not 0 | '*' | '?' | '\n' }
+
 type Layout = bare | commented | after_blank_line | crlf
 data Stated { kind: Kind, name: List<u8>, makes_folders: Bool, layout: Layout }
 
@@ -39,8 +43,7 @@ data Stated { kind: Kind, name: List<u8>, makes_folders: Bool, layout: Layout }
 test "every need is read as it was written, whatever bytes its path has" (lines: List<Stated>) {
   var contents = List<u8>(), expected = List<(Kind, List<u8>, Bool)>()
   for line in lines {
-    // No path has a zero byte, and a line feed would end the line.
-    path = concat(["/", line.name.filter(byte => byte != 0 and byte != '\n')])
+    path = concat(["/", line.name.filter(can_be_in_path)])
     makes_folders = line.makes_folders and line.kind != :read
     (before, after) = match line.layout {
       :bare => ("", "\n")
@@ -86,8 +89,7 @@ test "a path has the same text as a staged name with its bytes, however they're 
     }
   }
 
-  // No path has a zero byte, and a line feed would end the line.
-  path.retain(byte => byte != 0 and byte != '\n')
+  path.retain(can_be_in_path)
   var line = copy "erase ".bytes
   for at, byte in path { line.append(quoted(byte, quotings[at % quotings.size])) }
   expect parse(line) == [Need { kind: :erase, path: system.decode_file_name(path) }]
@@ -103,7 +105,7 @@ test "of all the bytes that a path can have, just * and ? are refused, however t
       for (before, after) in [("/", ""), ("/a", "b/c mkdir")] {
         contents = concat(["read /  # *?\nerase {before}", spelling, after])
         if byte is '*' | '?' {
-          expect parse(contents) fails BadLine { number: 2, .. }
+          expect parse(contents) fails BadLine { number: 2, mistake: :wildcard }
         } else {
           expect system.raw_name_bytes(parse(contents)[1].path)[before.size] == byte
         }
