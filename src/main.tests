@@ -211,3 +211,14 @@ test "a comment may have a wildcard, and other characters are taken as written" 
       == CommandResult { exit_code: 0, stdout }
   })
 }
+
+test "a file with no needs is refused, even if an area can't be attached" with scenarios {
+  with_spool(() => {
+    expect run_survey("") == refusal("needs: the file has no needs")
+    expect run_survey("# Passenger data\n\n", "--system system / --persistent data /missing")
+      == refusal("needs: the file has no needs")
+
+    write_file("kiosk.txt", "\u{feff} \t\r\n# erase /tmp/scan")
+    expect run_command("{areas} kiosk.txt") == refusal("kiosk.txt: the file has no needs")
+  })
+}
