@@ -89,10 +89,13 @@ fn check_needs(kiosk: Kiosk, stated: [Need]) -> Survey {
 }
 
 fn main() -> u8 {
-  // Unless it only printed its help, it exits with 0 only if every need that it read is met.
+  // Unless it only printed its help, it exits with 0 only if it read at least one need, and every
+  // need that it read is met.
   claim if result == 0 {
     cli.report called or any needs.parse(_) returned stated {
-      any check_needs(_, checked) returned surveyed { checked == stated and surveyed.has_passed }
+      any check_needs(_, checked) returned surveyed {
+        checked == stated and checked.size > 0 and surveyed.has_passed
+      }
     }
   }
 
