@@ -11,8 +11,6 @@
 - **Does a write follow a link in its last name?** It's taken to, as `open` does. An application
   that saves by renaming a new file over the old one replaces the link instead, so give that file's
   folder a need too.
-- **Should a file with no needs be refused?** It isn't, so that hidden files can be listed alone. But
-  if the script that writes the needs fails and leaves nothing, the survey exits with 0.
 - **Should `erase` fail if `mkdir` leaves a folder in persistent storage on the way?** It doesn't,
   since only the path's end is judged. `erase /data/ABC123/../../tmp/scan mkdir` passes, and
   /data/ABC123 is kept.
@@ -31,8 +29,10 @@
 6. The survey always ends, whatever loops the links make, and changes nothing on the build computer.
 7. If a folder passes `read`, everything that can be opened by going down from it at the first start
    is still there after a restart.
+8. A survey never passes without checking at least one need.
 
 ## Other rules
+- A file of needs that's malformed or has no needs is refused before any staged folder is read.
 - If any staged folder can't be read, there's no report, even if no path goes through it or an area
   can't be attached.
 - Otherwise, if an area can't be attached, only that is reported, since the kiosk wouldn't start as

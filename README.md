@@ -45,7 +45,8 @@ Hidden beneath /data:
 ```
 
 It exits with 0 if every need is met, with 1 if one isn't or an area can't be attached, and with 2
-if the command line or a need is malformed, or something can't be read or printed.
+if the command line or a need is malformed, the file has no needs, or something can't be read or
+printed. To list only the hidden files, give one need.
 
 ## Areas
 
@@ -113,8 +114,8 @@ Proved, for every kiosk, path and need:
 - **Wildcards.** No need that's read from the file has `*` or `?` in its path. That such a line is
   refused, and not skipped, is only tested.
 - **The outcome.** The report's text for a need starts with `ok` if it passed, and with `FAIL` if
-  not. Once it has accepted its command line, the program exits with 0 only if every need that it
-  read is met on the kiosk that it assembled.
+  not. Once it has accepted its command line, the program exits with 0 only if it read at least one
+  need, and every need that it read is met on the kiosk that it assembled.
 
 The compiler checks that only main and the reader of staged folders do any input or output, and that
 they change no file. At run time, the program can only read what its command line names.

@@ -104,6 +104,7 @@ fn main() -> u8 {
     return match e {
       needs.BadLine(bad) =>
         complain("{options.needs.text()}:{bad.number}: {bad.mistake.description}")
+      needs.NoNeeds(_) => complain("{options.needs.text()}: the file has no needs")
       io.Error(cause) => complain("{cause}")
     }
   }

@@ -25,9 +25,12 @@ pub table Mistake | description: Str {
 }
 
 pub data BadLine { number: Int, mistake: Mistake }
+pub data NoNeeds {}
 
 // Words are quoted as in a shell, and # starts a comment. A path needn't be UTF-8.
 pub fn parse(contents: [u8]) -> List<Need> {
+  claim if succeeds { result.size > 0 }
+
   // A path that looks like a pattern is never checked as if it were one name.
   claim if succeeds {
     every need in result { not need.path.has('*') and not need.path.has('?') }
@@ -38,6 +41,9 @@ pub fn parse(contents: [u8]) -> List<Need> {
     need = parse_line(line) catch mistake { fail BadLine { number: index + 1, mistake } }
     if need is some(stated) { needs.push(stated) }
   }
+
+  // The script that writes the file may have failed, and a survey of nothing would pass.
+  if needs.is_empty() { fail NoNeeds {} }
 
   needs
 }

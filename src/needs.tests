@@ -57,6 +57,11 @@ test "every need is read as it was written, whatever bytes its path has" (lines:
     expected.push((line.kind, path, makes_folders))
   }
 
+  if lines.is_empty() {
+    expect parse(contents) fails NoNeeds {}
+    return
+  }
+
   expect parse(contents).map(it => (it.kind, system.raw_name_bytes(it.path), it.makes_folders))
     == expected
 }
@@ -129,8 +134,12 @@ test "no need is dropped in silence, however the lines end" (lines: List<Line>) 
     })
   }
 
-  needs = parse(contents) catch _ {
-    expect lines.any(line => line.ending == :cr)
+  needs = parse(contents) catch e {
+    match e {
+      BadLine(_) => expect lines.any(line => line.ending == :cr)
+      NoNeeds(_) => expect lines.all(line => not line.has_need)
+    }
+
     return
   }
 
