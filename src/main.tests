@@ -222,3 +222,33 @@ test "a file with no needs is refused, even if an area can't be attached" with s
     expect run_command("{areas} kiosk.txt") == refusal("kiosk.txt: the file has no needs")
   })
 }
+
+test "erase fails if its mkdir leaves a folder in persistent storage" with scenarios {
+  with_spool(() => {
+    stated = """
+      erase /data/ABC123/../../tmp/scan mkdir
+      erase /data/spool/../../tmp/job/scan mkdir
+      erase /data/ABC123/scan mkdir
+      write /data/ABC123/../../tmp/scan mkdir
+
+      """
+    stdout = """
+      FAIL  erase /data/ABC123/../../tmp/scan
+            at every start: a folder that's made on the way is kept, and has to be erased
+              makes /data/ABC123 (persistent)
+              ends at /tmp/scan (scratch)
+      ok    erase /data/spool/../../tmp/job/scan -> /tmp/job/scan (scratch)
+      FAIL  erase /data/ABC123/scan
+            at every start: what's written is kept, and has to be erased
+              makes /data/ABC123 (persistent)
+              ends at /data/ABC123/scan (persistent)
+      ok    write /data/ABC123/../../tmp/scan -> /tmp/scan (scratch)
+
+      {hidden_keeps}
+
+      4 needs, 2 failed, 2 hidden entries
+
+      """
+    expect run_survey(stated) == CommandResult { exit_code: 1, stdout }
+  })
+}

@@ -59,6 +59,31 @@ test "a path that moves shows both of its places" {
   ]
 }
 
+// Returns the lines that say when the need on this line fails, and why.
+fn reasons_for(kiosk: Kiosk, line: Str) -> List<Text> {
+  lines_for(kiosk, needs.parse(line)[0]).filter(it => it.contains("start"))
+}
+
+test "a folder that's left in persistent storage fails just the starts that make it" {
+  kiosk = sample(scratch: ["keep -> /data", "deep -> /tmp/a/b", "a/b/", "a/data/"])
+  why = "a folder that's made on the way is kept, and has to be erased"
+  expect reasons_for(kiosk, "erase /tmp/keep/new/../../tmp/x mkdir")
+    == ["at the first start: {why}"]
+  expect reasons_for(kiosk, "erase /tmp/deep/../../data/new/../../tmp/x mkdir")
+    == ["after a restart: {why}"]
+  expect reasons_for(sample(), "erase /tmp/a/../../data/new/../../tmp/b/ mkdir")
+    == ["at every start: {why}"]
+  expect reasons_for(kiosk, "survive /data/new/../../tmp/new/../../data/x mkdir") == []
+}
+
+test "a folder that's left behind isn't reported if the need fails in another way at any start" {
+  kiosk = sample(scratch: ["scan -> /data/scan"])
+  expect reasons_for(kiosk, "erase /data/new/../../tmp/scan mkdir")
+    == ["at the first start: what's written is kept, and has to be erased"]
+  expect reasons_for(kiosk, "erase /data/new/../../tmp/ mkdir")
+    == ["at the first start, through /tmp/scan: what's written is kept, and has to be erased"]
+}
+
 fn refusal_for(take kiosk: Kiosk, point: Str) -> Text {
   assembly.attach(edit kiosk, point, area(:scratch, [])) catch failure {
     return of_unattached(kiosk, failure)
