@@ -11,11 +11,22 @@ pub spec fn is_met(kiosk: Kiosk, need: Need) -> Bool {
 }
 
 pub spec fn is_met_at(kiosk: Kiosk, need: Need, start: Start) -> Bool {
+  ends_well(kiosk, need, start) and not leaves_a_folder(kiosk, need, start)
+}
+
+// The place where the path ends suits the need, and so does all that's inside it.
+pub spec fn ends_well(kiosk: Kiosk, need: Need, start: Start) -> Bool {
   walk = landing(kiosk, need, start)
   suits(kiosk, need.kind, walk)
     and if walk.end == :found(:folder) {
       need.path.ends_with("/") and holds_throughout(kiosk, need.kind, start, walk.place)
     }
+}
+
+pub spec fn leaves_a_folder(kiosk: Kiosk, need: Need, start: Start) -> Bool {
+  need.kind == :erase and any folder in landing(kiosk, need, start).made {
+    model.storage(kiosk, folder) == :persistent
+  }
 }
 
 pub spec fn landing(kiosk: Kiosk, need: Need, start: Start) -> Walk {

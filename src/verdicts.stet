@@ -36,13 +36,25 @@ pub fn check(kiosk: Kiosk, need: Need) -> List<Finding> {
     if need.kind == :erase and lands_in == :persistent { not result.is_empty() }
   }
 
-  // A file that's in the right storage, and at the same place at both starts, always passes.
+  // An `erase` need that passes makes nothing that outlasts a restart, not even a folder.
+  claim if need.kind == :erase and result.is_empty() {
+    every start: Start {
+      route = route_of(kiosk, need, start)
+      kiosk.storage_at(route.place) == :scratch
+        and every folder in route.made { kiosk.storage_at(folder) == :scratch }
+    }
+  }
+
+  // A file that's in the right storage, and at the same place at both starts, always passes, unless
+  // it has to be erased and leaves a folder behind.
   claim {
     before = route_of(kiosk, need, :first)
     after = route_of(kiosk, need, :restart)
     is_file = before.end is :vacant | :found(:file) and after.end is :vacant | :found(:file)
     if is_file and before.place == after.place {
-      result.is_empty() == (meets(kiosk, need.kind, before) and meets(kiosk, need.kind, after))
+      is_tidy = every start: Start { not meaning.leaves_a_folder(kiosk, need, start) }
+      result.is_empty()
+        == (meets(kiosk, need.kind, before) and meets(kiosk, need.kind, after) and is_tidy)
     }
   }
 
@@ -88,7 +100,7 @@ pub fn route_of(kiosk: Kiosk, need: Need, start: Start) -> Route {
 }
 
 fn check_at(kiosk: Kiosk, need: Need, start: Start) -> List<Finding> {
-  claim result.is_empty() == meaning.is_met_at(kiosk, need, start)
+  claim result.is_empty() == meaning.ends_well(kiosk, need, start)
 
   route = route_of(kiosk, need, start)
   if fault_of(kiosk, need.kind, route) is some(fault) { return [Finding { start, route, fault }] }

@@ -4,7 +4,7 @@
 Each kiosk is copied into two plain folders, one for each start. The writes are then really made
 there, by openat2 with RESOLVE_IN_ROOT, which has the kernel treat that folder as /.
 """
-import ctypes, errno, os, random, re, shutil, struct, subprocess, sys
+import ctypes, errno, itertools, os, random, re, shutil, struct, subprocess, sys
 from collections import Counter
 
 KIOSKS, NEEDS_EACH = 500, 80
@@ -109,6 +109,7 @@ class Kiosk:
         return self.lost_entries(path, set()) if kind == "read" and path.endswith("/") else []
 
     def try_need(self, start, kind, path, makes_folders):
+        """Returns where the path landed if that meets the need, and whether it made a lasting folder."""
         names, made = path.split("/"), []
         for depth in range(1, len(names) - 1) if makes_folders else []:
             parent = land(start, "/".join(names[:depth]) + "/", FOLDER)
@@ -120,19 +121,21 @@ class Kiosk:
         place = self.use(start, kind, path, path.endswith("/"))
         for folder in reversed(made):
             os.rmdir(folder)
-        if place and os.path.isdir(start + place):
-            return place if self.contents_pass(start, kind, place, set()) else None
-        return place
+        if place and os.path.isdir(start + place) and not self.contents_pass(start, kind, place, set()):
+            place = None
+        return place, any(self.storage(folder[len(start):]) == "persistent" for folder in made)
 
     def verdict(self, kind, path, makes_folders):
         """Returns the landing place if the need is met, and otherwise the starts that fail."""
-        first, restart = (self.try_need(start, kind, path, makes_folders) for start in STARTS)
+        (first, restart), leaves = zip(*(self.try_need(start, kind, path, makes_folders) for start in STARTS))
         if self.losses(kind, path):
             restart = None
         if not (first and restart):
             return [start for start, place in zip(STARTS, (first, restart)) if not place]
         if kind == "survive" and first != restart:
             return ["restart"]
+        if kind == "erase" and any(leaves):
+            return [start for start, is_left in zip(STARTS, leaves) if is_left]
         return f"{restart} ({self.storage(restart)})"
 
 
@@ -219,6 +222,10 @@ def compare(rng, tally):
     for kind in rng.choices(list(ALLOWED), k=NEEDS_EACH):
         path = rng.choice(["", *kiosk.areas]) + "/" + random_path(rng) + rng.choice(["", "", "/"])
         needs.append((kind, path, kind != "read" and rng.random() < 0.4))
+    # Few of those make a folder in one area and end in another, so these go from each to each.
+    for source, target in itertools.permutations(kiosk.areas, 2):
+        path = f"{source}/{random_path(rng)}{'/..' * 8}{target}/{random_path(rng)}"
+        needs.append((rng.choice(["erase", "erase", "survive", "write"]), path, True))
     run = survey(arguments, needs)
     if not is_attachable:
         assert run.returncode == 1 and run.stdout.startswith("FAIL  attach"), run
@@ -238,6 +245,7 @@ def compare(rng, tally):
     hidden = [path.rstrip("/") for path in re.findall(r"^  (area\S+)", run.stdout, re.M)]
     assert sorted(hidden) == sorted(kiosk.hidden), (arguments, hidden, kiosk.hidden)
     tally["hidden"] += len(hidden)
+    tally["left behind"] += run.stdout.count("a folder that's made on the way is kept")
 
 
 try:
@@ -262,5 +270,6 @@ for seed in range(KIOSKS):
 
 # The kiosks have to be varied enough to mean something.
 print(sorted(tally.items()))
-assert tally["hidden"] > 100 and tally["lost"] > 100 and tally["can't attach"] > 5
+assert tally["hidden"] > 100 and tally["can't attach"] > 5
+assert tally["lost"] > 100 and tally["left behind"] > 20
 assert all(tally[f"{kind} ok"] > 50 and tally[f"{kind} fails ['restart']"] > 0 for kind in ALLOWED)
