@@ -11,9 +11,6 @@
 - **Does a write follow a link in its last name?** It's taken to, as `open` does. An application
   that saves by renaming a new file over the old one replaces the link instead, so give that file's
   folder a need too.
-- **Should `erase` fail if `mkdir` leaves a folder in persistent storage on the way?** It doesn't,
-  since only the path's end is judged. `erase /data/ABC123/../../tmp/scan mkdir` passes, and
-  /data/ABC123 is kept.
 - **Should /dev, /proc, /sys and /run be special?** They have only what's staged or attached there.
   So if the root is persistent, `survive /run/state` passes unless scratch space is attached at /run.
 - **Are hidden files a failure?** They're listed, but don't change the exit code.
@@ -30,6 +27,7 @@
 7. If a folder passes `read`, everything that can be opened by going down from it at the first start
    is still there after a restart.
 8. A survey never passes without checking at least one need.
+9. An `erase` need that passes makes nothing in persistent storage, not even a folder.
 
 ## Other rules
 - A file of needs that's malformed or has no needs is refused before any staged folder is read.
@@ -44,6 +42,8 @@
   folder don't count toward its limit of 40.
 - A lost link is named like a lost folder, without what it led to. If the need's own folder is lost,
   or its path has no final `/`, nothing inside it is named. Name order is that of the names' bytes.
+- A folder that an `erase` need leaves in persistent storage is given as the reason only if nothing
+  else fails the need at either start.
 - A name can have 255 bytes and a path 4,095, as on Linux.
 - A line of needs ends with LF or CR LF. It's refused if more words follow a lone CR in a comment.
 - A byte that isn't UTF-8 is written in a need as itself, and `$'\xff'` is refused. The private-use

@@ -78,6 +78,8 @@ Each line has a need and an absolute path. Words are quoted as in a shell, and `
   at any depth, and through links and attachment points. So `read /tmp/` fails if anything is staged
   in that scratch space. Each lost entry is named, in name order within its folder, and a lost folder
   is named without its contents. The other needs may lose their staged files.
+- `erase` also fails at any start at which its `mkdir` makes a folder in persistent storage, as in
+  `erase /data/ABC123/../../tmp/scan mkdir`. Passing through a folder that's already there is fine.
 - A write to a device, a named pipe or a socket fails.
 
 Owners and permissions aren't checked. NOTES.md has the other assumptions.
@@ -96,10 +98,9 @@ Proved, for every kiosk, path and need:
 - **`mkdir`** makes a folder only if the need says so, and never in a read-only area or over
   something that's there.
 - **Verdicts.** A need passes if it's met as "Needs" above says, and only then. So an `erase` path
-  that lands in persistent storage never passes, and a `survive` path that passes lands at the same
-  place in persistent storage at both starts. Only the place where a path ends is judged, and not
-  the folders that `mkdir` makes before a `..`. Checking a need always ends, whatever loops links
-  make.
+  that lands in persistent storage, or makes a folder there on the way, never passes. A `survive`
+  path that passes lands at the same place in persistent storage at both starts. Checking a need
+  always ends, whatever loops links make.
 - **Folders.** If a folder passes `erase` or `survive`, every path that goes down from it either
   fails or lands in the right storage, whatever links it meets. If a folder passes `read`, every
   path that opens something by going down from it at the first start opens the same thing after a

@@ -16,12 +16,13 @@ pub type Fault =
   | read_only
   | wiped
   | kept
+  | folder_kept         // The path ends in scratch space, but mkdir leaves a folder on the way.
   | moved(from: Place)  // The path no longer leads to what was written before the restart.
 
 // `via` is set if the route starts at something inside the need's folder, and not at its path.
 pub data Finding { start: Start, route: Route, fault: Fault, via: Place? = none }
 
-// Returns all that's wrong, so the need is met if there are no findings.
+// Returns what's wrong, so the need is met if there are no findings.
 pub fn check(kiosk: Kiosk, need: Need) -> List<Finding> {
   claim result.is_empty() == meaning.is_met(kiosk, need)
   claim terminates
@@ -40,8 +41,8 @@ pub fn check(kiosk: Kiosk, need: Need) -> List<Finding> {
   claim if need.kind == :erase and result.is_empty() {
     every start: Start {
       route = route_of(kiosk, need, start)
-      kiosk.storage_at(route.place) == :scratch
-        and every folder in route.made { kiosk.storage_at(folder) == :scratch }
+      model.storage(kiosk, route.place) == :scratch
+        and every folder in route.made { model.storage(kiosk, folder) == :scratch }
     }
   }
 
@@ -78,6 +79,10 @@ pub fn check(kiosk: Kiosk, need: Need) -> List<Finding> {
     }
   }
 
+  if findings.is_empty() and need.kind == :erase and need.makes_folders {
+    return check_made(kiosk, need, :first) + check_made(kiosk, need, :restart)
+  }
+
   findings
 }
 
@@ -108,6 +113,17 @@ fn check_at(kiosk: Kiosk, need: Need, start: Start) -> List<Finding> {
   if not need.path.ends_with("/") { return [Finding { start, route, fault: :is_folder }] }
 
   check_contents(kiosk, need.kind, start, route.place)
+}
+
+// A parent step or a link can take a path out of a folder that it has just made.
+fn check_made(kiosk: Kiosk, need: Need, start: Start) -> List<Finding> {
+  proved require need.kind == :erase
+  claim result.is_empty() == not meaning.leaves_a_folder(kiosk, need, start)
+
+  route = route_of(kiosk, need, start)
+  if route.made.all(folder => kiosk.storage_at(folder) != :persistent) { return [] }
+
+  [Finding { start, route, fault: :folder_kept }]
 }
 
 // A folder's need holds for all that can be reached by going down from it, since a link or an

@@ -224,7 +224,8 @@ def compare(rng, tally):
         needs.append((kind, path, kind != "read" and rng.random() < 0.4))
     # Few of those make a folder in one area and end in another, so these go from each to each.
     for source, target in itertools.permutations(kiosk.areas, 2):
-        path = f"{source}/{random_path(rng)}{'/..' * 8}{target}/{random_path(rng)}"
+        out, back = (rng.choice(["new", random_path(rng)]) for _ in range(2))
+        path = f"{source}/{out}{'/..' * 8}{target}/{back}"
         needs.append((rng.choice(["erase", "erase", "survive", "write"]), path, True))
     run = survey(arguments, needs)
     if not is_attachable:
