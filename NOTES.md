@@ -1,19 +1,7 @@
 # Notes
 
 ## Open questions
-- **Does the application always have permission?** The spec names no user, and staged owners are
-  often not the image's (as under fakeroot). So owners and modes are ignored, and a write fails only
-  for where its path leads.
-- **Does the kiosk make missing attachment points as it starts?** systemd can, but the spec says that
-  what's staged in scratch space is absent. So an attachment point has to be a folder that's there
-  after a restart, and no area can be attached inside scratch space.
-- **Does the application make its own folders?** It's taken not to, unless its need says `mkdir`.
-- **Does a write follow a link in its last name?** It's taken to, as `open` does. An application
-  that saves by renaming a new file over the old one replaces the link instead, so give that file's
-  folder a need too.
-- **Should /dev, /proc, /sys and /run be special?** They have only what's staged or attached there.
-  So if the root is persistent, `survive /run/state` passes unless scratch space is attached at /run.
-- **Are hidden files a failure?** They're listed, but don't change the exit code.
+None.
 
 ## Rules that must always hold
 1. A path leads where it would on the running kiosk. Absolute links and parent steps stay inside the
@@ -30,6 +18,13 @@
 9. An `erase` need that passes makes nothing in persistent storage, not even a folder.
 
 ## Other rules
+- Owners and modes are ignored, so a write fails only for where its path leads.
+- The kiosk makes no missing attachment point. Each has to be a folder that's there after a restart,
+  so no area can be attached inside scratch space.
+- The application makes folders only where a need says `mkdir`.
+- /dev, /proc, /sys and /run aren't special, and have only what's staged or attached there. So if the
+  root is persistent, `survive /run/state` passes unless scratch space is attached at /run.
+- Hidden files are listed, but don't change the exit code.
 - A file of needs that's malformed or has no needs is refused before any staged folder is read.
 - If any staged folder can't be read, there's no report, even if no path goes through it or an area
   can't be attached.

@@ -81,6 +81,9 @@ Each line has a need and an absolute path. Words are quoted as in a shell, and `
 - `erase` also fails at any start at which its `mkdir` makes a folder in persistent storage, as in
   `erase /data/ABC123/../../tmp/scan mkdir`. Passing through a folder that's already there is fine.
 - A write to a device, a named pipe or a socket fails.
+- A write follows a link in its last name, since a need doesn't say how the application saves. An
+  application that saves by renaming replaces the link instead, so its file's folder should have a
+  need too.
 
 Owners and permissions aren't checked. NOTES.md has the other assumptions.
 
