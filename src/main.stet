@@ -74,6 +74,7 @@ fn check_needs(kiosk: Kiosk, stated: [Need]) -> Survey {
 
   var text = "", failed_count = 0
   for at, need in stated {
+    // One need that isn't met fails the survey, whatever comes after it.
     invariant (failed_count == 0)
       == every earlier in stated[..at] { meaning.is_met(kiosk, earlier) }
 

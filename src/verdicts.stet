@@ -193,7 +193,6 @@ fn losses_in(kiosk: Kiosk, folder: Place) -> List<Finding> {
   entries = kiosk.entries_in(folder, :first) else return []
   var findings = List<Finding>()
   for name, _ in entries {
-    proof model.listed_is_entry(kiosk, :first, folder, name)
     proof model.listed_is_entry(kiosk, :restart, folder, name)
     prove is_lost(kiosk, folder, name)
     route = routes.follow_from(kiosk, :restart, folder, name)

@@ -131,7 +131,6 @@ proof fn walk_stays_allowed(
         walk.place,
         name,
       )
-      prove (descent + [name])[..descent.size] == descent
       walk_stays_allowed(kiosk, kind, start, top, descent + [name], walk, next_probe, rest[1..])
     }
   }
@@ -164,8 +163,6 @@ proof fn walk_loses_nothing(
     next_probe = model.step(kiosk, :restart, false, probe)
     steps_agree(kiosk, :restart, walk, probe, rest)
     restart_only_removes(kiosk, walk.place + [walk.names[0]])
-    prove walk.names[0] == probe.names[0]
-    prove model.step(kiosk, :first, false, walk) == next
     if next.end == :found(:folder) {
       walk_loses_nothing(kiosk, top, descent, next, next_probe, rest)
     }
@@ -173,16 +170,13 @@ proof fn walk_loses_nothing(
     name = rest[0]
     next_probe = Walk { place: walk.place, names: [name] }
     prove probed == probe and walk.names == [name] + rest[1..]
-    prove goes_down(rest[1..])
     if name == "" or name == "." {
       walk_loses_nothing(kiosk, top, descent, walk, next_probe, rest[1..])
     } else if model.size_on_disk(name) <= 255 {
       path = meaning.Descent { names: descent }
       entry_was_checked(kiosk, :read, :restart, top, path, walk.place, name)
-      restart_only_removes(kiosk, walk.place + [name])
       if model.entry(kiosk, :restart, walk.place + [name]) is not none | some(:file) {
         parts_one(name, '/')
-        prove (descent + [name])[..descent.size] == descent
         walk_loses_nothing(kiosk, top, descent + [name], walk, next_probe, rest[1..])
       }
     }
