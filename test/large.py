@@ -1,6 +1,6 @@
 #!/usr/bin/env python3
 """Runs the built program, $PROGRAM, on a system as large as a desktop's, and on a very deep one."""
-import os, subprocess, sys, time
+import os, re, subprocess, sys, time
 
 FOLDERS = int(sys.argv[1]) if len(sys.argv) > 1 else 1000
 FILES_EACH, DEPTH = 100, 3000
@@ -33,6 +33,13 @@ for number in range(FOLDERS):
 report = survey(needs + ["read /"])
 assert report.count("there's nothing to read") == FOLDERS
 assert report.endswith(f"{len(needs) + 1:,} needs, {FOLDERS + 1:,} failed, {FOLDERS:,} hidden entries\n")
+
+# However many entries a restart wipes, each is named, in the order of the names' bytes.
+names = [str(number) for number in range(FOLDERS * 10)] + ["B", "a", "a.b", "é"]
+for name in names:
+    os.mknod(f"scratch/{name}")
+lost = re.findall(r"through /tmp/(.*): there's nothing to read", survey(["read /tmp/"]))
+assert lost == sorted(names, key=os.fsencode)
 
 # This link is further down than any one path can name.
 at = os.open("data", os.O_RDONLY)
