@@ -1,7 +1,8 @@
 # Notes
 
 ## Open questions
-None.
+- Should a `link` step fail if its TARGET has more than 4,095 bytes? Linux can't make such a link, but
+  the ticket gives no such failure, so today the step succeeds.
 
 ## Rules that must always hold
 1. A path leads where it would on the running kiosk. Absolute links and parent steps stay inside the
@@ -9,29 +10,35 @@ None.
 2. A path for temporary passenger data never passes if it lands in persistent storage.
 3. A path that has to survive never passes if its write fails, is wiped, or can't be found by the
    same path after a restart.
-4. Nothing that's staged in scratch space is there after a restart.
+4. Nothing that's staged in scratch space is there after a restart, unless a startup step makes it
+   again.
 5. Every file beneath an attachment point is listed as hidden, and no path leads to one.
 6. The survey always ends, whatever loops the links make, and changes nothing on the build computer.
 7. If a folder passes `read`, everything that can be opened by going down from it at the first start
    is still there after a restart.
 8. A survey never passes without checking at least one need.
 9. An `erase` need that passes makes nothing in persistent storage, not even a folder.
+10. A startup step never changes or replaces what's already there, and never makes anything in a
+    read-only area or on the build computer.
+11. If the steps succeed, all that they make is there at every start, at the same place.
+12. Passenger data never passes if a link that a step made or copied takes it to persistent storage.
 
 ## Other rules
 - Owners and modes are ignored, so a write fails only for where its path leads.
 - The kiosk makes no missing attachment point. Each has to be a folder that's there after a restart,
   so no area can be attached inside scratch space.
 - The application makes folders only where a need says `mkdir`.
-- /dev, /proc, /sys and /run aren't special, and have only what's staged or attached there. So if the
-  root is persistent, `survive /run/state` passes unless scratch space is attached at /run.
+- /dev, /proc, /sys and /run aren't special, and have only what's staged, attached or made there. So
+  if the root is persistent, `survive /run/state` passes unless scratch space is attached at /run.
 - Hidden files are listed, but don't change the exit code.
-- A file of needs that's malformed or has no needs is refused before any staged folder is read.
+- A file of needs that's malformed or has no needs is refused before any staged folder is read. So
+  is a file of steps that's malformed or can't be read, but a mistake in the needs comes first.
 - If any staged folder can't be read, there's no report, even if no path goes through it or an area
   can't be attached.
 - Otherwise, if an area can't be attached, only that is reported, since the kiosk wouldn't start as
   planned.
 - Each need is judged alone. What one need writes or makes isn't there for another.
-- Each start is judged from what's staged. What a need writes or makes at the first start isn't
+- Each start is judged from what's staged and what the steps make at that start. What a need writes or makes at the first start isn't
   there when its path is followed after the restart.
 - An entry inside a need's folder is followed from its own folder, so the links on the way to that
   folder don't count toward its limit of 40.
@@ -40,16 +47,27 @@ None.
 - A folder that an `erase` need leaves in persistent storage is given as the reason only if nothing
   else fails the need at either start.
 - A name can have 255 bytes and a path 4,095, as on Linux.
-- A line of needs ends with LF or CR LF. It's refused if more words follow a lone CR in a comment.
-- A byte that isn't UTF-8 is written in a need as itself, and `$'\xff'` is refused. The private-use
-  characters U+10FE80 to U+10FEFF have to be written as themselves too, since as `$'\U…'` they're
-  taken for such bytes.
+- A line of needs or steps ends with LF or CR LF. It's refused if more words follow a lone CR in a
+  comment. A comment may have a zero byte.
+- A byte that isn't UTF-8 is written in a need or a step as itself, and `$'\xff'` is refused. The
+  private-use characters U+10FE80 to U+10FEFF have to be written as themselves too, since as
+  `$'\U…'` they're taken for such bytes.
 - Each area is a separate copy of all that's in its staged folder, even if another area is staged
   inside it or in the same folder, or the build computer has something mounted there.
 - The staged folders mustn't change during a survey. A folder that's removed or moved meanwhile may
   be left out without a warning.
 - A staged folder that the command line names may be a link. No link inside it is followed on the
   build computer.
+- A link is shown as made by the first step that made it, and only at a start at which it did. So one
+  that's also staged in scratch space has that mark only after a restart. The mark is on a route's
+  `link` lines, and not on its `ends at` line.
+- What the steps make is gone through in name order among what's staged, as if it were staged too.
+- `copy` goes through all that's inside a folder before the folder's next neighbor, and reports the
+  first entry that fails. Its route is PATH's, and ends at that entry.
+- `copy` copies devices, named pipes and sockets too. The survey doesn't tell those apart, so it
+  leaves alone any of them that's in the place of another.
+- Following SOURCE makes no folders. If it would follow a link that isn't there after a restart, that's
+  the reason at the first start.
 - A need that's met shows where its path lands after a restart.
 - Hidden entries include folders and links, and are named as they're staged.
 - In the report, a backslash is doubled, and control characters and bytes that aren't UTF-8 are
