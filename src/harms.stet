@@ -77,6 +77,8 @@ pub proof fn verdict_ignores_scratch(a: Kiosk, b: Kiosk, need: Need) {
 }
 
 pub spec fn differ_only_in_scratch(a: Kiosk, b: Kiosk) -> Bool {
+  if not identical(a.made, b.made) { return false }
+
   a.attachments.size == b.attachments.size and every at, one in a.attachments {
     other = b.attachments[at]
     one.point == other.point

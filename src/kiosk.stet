@@ -1,11 +1,13 @@
 // The imagined machine: which area holds each place, and what's there at each start.
+import system
 import ./model
 import ./tree { Entry, Place, Tree }
 
 // The system is read-only, and scratch space is wiped at each restart.
 pub type Storage = system | persistent | scratch
 
-// At the first start, everything that was staged is there. After a restart, scratch space is empty.
+// At the first start, everything that was staged is there. After a restart, scratch space has only
+// what the startup steps make.
 pub type Start = first | restart
 
 // `staged_at` names the area's folder on the build computer, and is only for reports.
@@ -14,8 +16,10 @@ pub data Attachment { point: Place, area: Area }
 
 fn Area.is_wiped(self, start: Start) -> Bool { start == :restart and @storage == :scratch }
 
-// The attachments are in the order in which they're made.
-pub type Kiosk { pub readonly attachments: List<Attachment> }
+// The attachments are in the order in which they're made. `made` has what the startup steps make,
+// by its place in the kiosk, and is the same for every start. It's kept apart from what's staged,
+// since a restart doesn't wipe it and no area hides it.
+pub type Kiosk { pub readonly attachments: List<Attachment>, pub readonly made: Tree = Tree {} }
   claim @attachments.size > 0 and @attachments[0].point.is_empty()
 
   // Each later area is attached at a folder that's there at every start.
@@ -31,6 +35,25 @@ pub fn Kiosk.attach(edit self, take point: Place, take area: Area) {
   claim identical(@attachments, old @attachments + [Attachment { point, area }])
 
   @attachments.push(Attachment { point, area })
+}
+
+// Makes an entry at every start that lacks it.
+pub fn Kiosk.make(edit self, place: [Text], entry: Entry) {
+  // Nothing is ever made in a read-only area, or over something else.
+  proved require every start: Start { model.can_have(self, start, place, entry) }
+
+  claim identical(@attachments, old @attachments)
+  claim every start: Start {
+    every other: model.Spot {
+      model.entry(self, start, other.place)
+        == if other.place == place { entry } else { model.entry(old self, start, other.place) }
+    }
+  }
+
+  if @entry_at(place, :restart) is not none { return }
+
+  last = place.size - 1
+  @made.add(copy place[..last], place[last], entry)
 }
 
 // Returns the position of the attachment that holds a place: the last one made at or above it.
@@ -59,41 +82,52 @@ pub fn Kiosk.is_attachment_point(self, place: [Text]) -> Bool {
 pub fn Kiosk.entry_at(self, place: [Text], start: Start) -> Entry? {
   claim result == model.entry(self, start, place)
 
-  // Only the area that holds the place can supply it, so nothing beneath an attachment point shows.
-  claim if result is not none {
+  // Only a step or the area that holds the place can supply it, so nothing beneath an attachment
+  // point shows.
+  claim if result is not none and result != @made.entry_at(place) {
     top = @attachments[@holder_of(place)]
     result == top.area.tree.entry_at(place[top.point.size..])
   }
 
-  // After a restart, scratch space has nothing but its own top folder.
+  // After a restart, scratch space has nothing but its own top folder and what the steps make.
   claim if start == :restart and @storage_at(place) == :scratch and result is some(entry) {
-    entry == :folder and @is_attachment_point(place)
+    (entry == :folder and @is_attachment_point(place)) or entry == @made.entry_at(place)
   }
 
   holder = @attachments[@holder_of(place)]
   below = place[holder.point.size..]
-  if holder.area.is_wiped(start) and not below.is_empty() { return none }
+  if below.is_empty() { return :folder }
+  if @made.entry_at(place) is some(entry) { return entry }
+  if holder.area.is_wiped(start) { return none }
 
   holder.area.tree.entry_at(below)
 }
 
-// Returns what the running kiosk has in a folder, or none if it has nothing.
-pub fn Kiosk.entries_in(self, folder: [Text], start: Start) -> read Map<Text, Entry>? {
-  // After a restart, no folder in scratch space has anything in it.
-  claim if start == :restart and model.storage(self, folder) == :scratch { result is none }
-
-  claim result is none or model.listings(self).has(folder)
+// Returns the names that the running kiosk has in a folder, in the order of their bytes.
+pub fn Kiosk.names_in(self, folder: [Text], start: Start, skips_files: Bool = false) -> List<Text> {
+  claim result.is_empty() or model.listings(self).has(folder)
 
   // It lists just what a lookup finds, including attachment points.
   claim every name: model.Name {
-    listed = if result is some(entries) { model.named(entries, name) } else { none }
-    listed == model.entry(self, start, folder + [name])
+    entry = model.entry(self, start, folder + [name])
+    result.has(name) == (entry is not none and not (skips_files and entry == :file))
   } by {
     model.listed_is_entry(self, start, folder, name)
   }
 
+  var names = List<Text>()
   holder = @attachments[@holder_of(folder)]
-  if holder.area.is_wiped(start) { return none }
+  if not holder.area.is_wiped(start)
+      and holder.area.tree.folders.get(folder[holder.point.size..]) is some(staged) {
+    names = names_of(staged, skips_files)
+  }
 
-  holder.area.tree.folders.get(folder[holder.point.size..])
+  // Staged names are in order already.
+  made = @made.folders.get(folder) else return names
+  names.retain(name => not made.has(name))
+  (names + names_of(made, skips_files)).sorted_by(name => system.raw_name_bytes(name))
+}
+
+fn names_of(entries: Map<Text, Entry>, skips_files: Bool) -> List<Text> {
+  entries.filter_map((name, entry) => if skips_files and entry == :file { none } else { copy name })
 }

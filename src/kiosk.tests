@@ -22,3 +22,23 @@ test "a restart empties scratch space, and uncovers nothing" {
   expect kiosk.entry_at(place("/tmp/a"), :restart) is none
   expect kiosk.entry_at(place("/tmp"), :restart) == :folder
 }
+
+test "what's made is there at every start, whether or not it was staged too" {
+  var kiosk = sample(scratch: ["lock/old.pid"])
+  kiosk.make(place("/tmp/lock"), :folder)
+  kiosk.make(place("/data/link"), :link("/tmp"))
+  start = each(Start.all)
+  expect kiosk.entry_at(place("/tmp/lock"), start) == :folder
+  expect kiosk.entry_at(place("/data/link"), start) == :link("/tmp")
+  expect (kiosk.entry_at(place("/tmp/lock/old.pid"), start) is none) == (start == :restart)
+}
+
+test "a folder lists what's staged and what's made once each, in the order of their bytes" {
+  not_utf8 = system.decode_file_name([0x80])
+  var kiosk = sample(scratch: ["b/", "d", "é/"])
+  for name in [not_utf8[..], "c", "b", "a"] { kiosk.make(place("/tmp/{name}"), :folder) }
+  kiosk.make(place("/tmp/e"), :file)
+  expect kiosk.names_in(place("/tmp"), :first) == ["a", "b", "c", "d", "e", not_utf8, "é"]
+  expect kiosk.names_in(place("/tmp"), :restart) == ["a", "b", "c", "e", not_utf8]
+  expect kiosk.names_in(place("/tmp"), :first, skips_files: true) == ["a", "b", "c", not_utf8, "é"]
+}

@@ -8,6 +8,9 @@ import ./tree { Entry, Tree }
 // A proof takes a text as its bytes.
 pub type Name = List<u8>
 
+// Any place at all, even one with more names than a List could hold.
+pub spec data Spot { place: List<Name> }
+
 pub spec fn is_within(place: [Name], point: [Name]) -> Bool {
   point.size <= place.size and place[..point.size] == point
 }
@@ -30,13 +33,29 @@ pub spec fn storage(kiosk: Kiosk, place: [Name]) -> Storage {
 pub spec fn entry(kiosk: Kiosk, start: Start, place: [Name]) -> Entry? {
   attachment = kiosk.attachments[holder(kiosk, place)]
   if place.size == attachment.point.size { return :folder }
+  if staged(kiosk.made, place[..place.size - 1], place[place.size - 1]) is some(made) {
+    return made
+  }
+
   if start == :restart and attachment.area.storage == :scratch { return none }
 
   staged(attachment.area.tree, place[attachment.point.size..place.size - 1], place[place.size - 1])
 }
 
+pub spec fn is_made(kiosk: Kiosk, place: [Name]) -> Bool {
+  place.size > 0 and staged(kiosk.made, place[..place.size - 1], place[place.size - 1]) is not none
+}
+
+// The entry is at this place already, or the place is free and can be written.
+pub spec fn can_have(kiosk: Kiosk, start: Start, place: [Name], wanted: Entry) -> Bool {
+  if entry(kiosk, start, place) is some(present) { return present == wanted }
+  storage(kiosk, place) != :system
+}
+
 // What a folder's own area lists in it under a name, even if another area is attached there.
 pub spec fn listed(kiosk: Kiosk, start: Start, folder: [Name], name: Name) -> Entry? {
+  if staged(kiosk.made, folder, name) is some(made) { return made }
+
   attachment = kiosk.attachments[holder(kiosk, folder)]
   if start == :restart and attachment.area.storage == :scratch { return none }
 
@@ -55,9 +74,10 @@ pub proof fn listed_is_entry(kiosk: Kiosk, start: Start, folder: [Name], name: N
   }
 }
 
-// Every place at which some area lists a folder's entries.
+// Every folder in which some area lists entries, or the steps make some.
 pub spec fn listings(kiosk: Kiosk) -> [List<Name>] {
   kiosk.attachments.flat_map(it => it.area.tree.folders.keys().map(folder => it.point + folder))
+    + kiosk.made.folders.keys()
 }
 
 pub spec fn staged(tree: Tree, folder: [Name], name: Name) -> Entry? {

@@ -37,13 +37,15 @@ pub fn follow(kiosk: Kiosk, start: Start, path: Str, makes_folders: Bool = false
   // It makes folders only when it's asked to, never in a read-only area or over what's there.
   claim every folder in result.made { may_make(kiosk, start, makes_folders, folder) }
 
-  // After a restart, it follows no link in scratch space, and finds nothing that was staged there.
+  // After a restart, all that it follows or finds in scratch space was made by a step.
   claim if start == :restart {
-    every hop in result.hops { model.storage(kiosk, hop.link) != :scratch }
+    every hop in result.hops {
+      model.storage(kiosk, hop.link) != :scratch or model.is_made(kiosk, hop.link)
+    }
   }
 
   claim if start == :restart and result.end is :found(entry) and entry != :folder {
-    model.storage(kiosk, result.place) != :scratch
+    model.storage(kiosk, result.place) != :scratch or model.is_made(kiosk, result.place)
   }
 
   if byte_count(path) > max_path_bytes {

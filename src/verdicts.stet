@@ -67,7 +67,9 @@ pub fn check(kiosk: Kiosk, need: Need) -> List<Finding> {
   // A read never passes by finding something that was staged in scratch space.
   claim if result.is_empty() and need.kind == :read and not need.makes_folders {
     place = meaning.landing(kiosk, need, :restart).place
-    model.storage(kiosk, place) != :scratch or any it in kiosk.attachments { it.point == place }
+    model.storage(kiosk, place) != :scratch
+      or model.is_made(kiosk, place)
+      or any it in kiosk.attachments { it.point == place }
   }
 
   findings = check_at(kiosk, need, :first) + check_at(kiosk, need, :restart)
@@ -144,9 +146,10 @@ fn check_contents(kiosk: Kiosk, kind: Kind, start: Start, top: Place) -> List<Fi
     proof opening_counts(model.listings(kiosk), reached, pending, folder)
     if kind == :read and start == :restart { findings.append(losses_in(kiosk, folder)) }
 
-    entries = kiosk.entries_in(folder, start) else continue
+    // A file is always in the same area as its folder.
+    names = kiosk.names_in(folder, start, skips_files: true)
     spec unopened = unopened_count(model.listings(kiosk), reached, pending)
-    for name, entry in entries {
+    for at, name in names {
       invariant reached == seen.keys()
 
       invariant unopened_count(model.listings(kiosk), reached, pending) <= unopened
@@ -155,14 +158,8 @@ fn check_contents(kiosk: Kiosk, kind: Kind, start: Start, top: Place) -> List<Fi
 
       invariant is_on_course(kiosk, kind, start, top, reached, open, findings.is_empty())
       invariant if findings.is_empty() {
-        every done, _ in entries {
-          _rest.has(done) or is_cleared(kiosk, kind, start, reached, folder, done)
-        }
+        every done in names[..at] { is_cleared(kiosk, kind, start, reached, folder, done) }
       }
-
-      proof model.listed_is_entry(kiosk, start, folder, name)
-      prove model.entry(kiosk, start, folder + [name]) == entry
-      if entry == :file { continue }  // A file is always in the same area as its folder.
 
       route = routes.follow_from(kiosk, start, folder, name)
       if fault_of(kiosk, kind, route) is some(fault) {
@@ -190,13 +187,14 @@ fn losses_in(kiosk: Kiosk, folder: Place) -> List<Finding> {
   claim result.is_empty() == every name: Name { not is_lost(kiosk, folder, name) }
 
   if kiosk.storage_at(folder) != :scratch { return [] }
-  entries = kiosk.entries_in(folder, :first) else return []
   var findings = List<Finding>()
-  for name, _ in entries {
-    proof model.listed_is_entry(kiosk, :restart, folder, name)
+  for name in kiosk.names_in(folder, :first) {
+    via = (copy folder) + [name]
+    if kiosk.entry_at(via, :restart) is not none { continue }  // A step makes it again.
+
     prove is_lost(kiosk, folder, name)
     route = routes.follow_from(kiosk, :restart, folder, name)
-    findings.push(Finding { start: :restart, route, fault: :missing, via: (copy folder) + [name] })
+    findings.push(Finding { start: :restart, route, fault: :missing, via })
   }
 
   findings

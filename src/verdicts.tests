@@ -114,3 +114,17 @@ test "a lost entry is named even if the need fails in another way" {
   expect faults(kiosk, "read /tmp/") == ([:blocked(:too_many_links)], [:missing, :missing])
   expect lost(kiosk, "read /") == ["/broken", "/tmp/a", "/tmp/loop"]
 }
+
+test "an entry that's made again isn't lost, but what was staged inside it is" {
+  var kiosk = sample(scratch: ["gone", "lock/old.pid", "lock/ready"])
+  kiosk.make(place("/tmp/lock"), :folder)
+  kiosk.make(place("/tmp/lock/ready"), :file)
+  expect lost(kiosk, "read /tmp/") == ["/tmp/gone", "/tmp/lock/old.pid"]
+}
+
+test "a link that's made can take passenger data to persistent storage" {
+  var kiosk = sample()
+  kiosk.make(place("/tmp/app"), :folder)
+  kiosk.make(place("/tmp/app/scans"), :link("/data"))
+  expect faults(kiosk, each("erase /tmp/app/scans/a", "erase /tmp/")) == ([:kept], [:kept])
+}
