@@ -6,6 +6,7 @@ import io
 import system
 import ./assembly
 import ./kiosk { Area, Kiosk, Storage }
+import ./lines
 import ./meaning
 import ./needs { Need }
 import ./report
@@ -103,7 +104,7 @@ fn main() -> u8 {
   options = cli.read<Options>("kiosk-survey") catch e { return cli.report(e) }
   outcome = survey(options.areas, needs.parse(io.read(options.needs.path()))) catch e {
     return match e {
-      needs.BadLine(bad) =>
+      lines.BadLine(bad) =>
         complain("{options.needs.text()}:{bad.number}: {bad.mistake.description}")
       needs.NoNeeds(_) => complain("{options.needs.text()}: the file has no needs")
       io.Error(cause) => complain("{cause}")

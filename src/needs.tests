@@ -1,3 +1,5 @@
+import system
+
 test "needs are read in order, past comments and blank lines" {
   expect parse("\u{feff}# Receipts\nsurvive /data/a#1  # kept\r\n\n  erase '/tmp/my scans/' mkdir")
     == [

@@ -1,0 +1,46 @@
+// How the lines of an input file are written: words quoted as in a shell, and comments after #.
+import shlex
+import system
+
+pub table Mistake | description: Str {
+  bad_quoting     | "a quote or an escape is unfinished or invalid"
+  lone_return     | "a line has to end with LF or CR LF, and not with CR alone"
+  unknown_need    | "expected survive, erase, write or read"
+  no_path         | "expected a path after the need"
+  wildcard        | "a path can't have a wildcard (* or ?), so give the folder a need instead"
+  relative_path   | "the path has to start with /"
+  zero_byte       | "a path can't have a zero byte"
+  extra_words     | "only mkdir may follow the path (put quotes around a path that has spaces)"
+  mkdir_to_read   | "mkdir is only for a path that's written"
+}
+
+pub data BadLine { number: Int, mistake: Mistake }
+
+// The file needn't be UTF-8.
+pub fn text_of(contents: [u8]) -> Text { system.decode_file_name(contents).trim_prefix("\u{feff}") }
+
+// A blank line or a comment has none.
+pub fn words_of(line: Str) -> List<Text> {
+  words = split(line) else fail Mistake.bad_quoting
+
+  // An editor starts a new line at a lone CR, but a comment runs past it, and could swallow lines.
+  if line.has('\r') and split(line.replace("\r", "\n"))?.size != words.size {
+    fail Mistake.lone_return
+  }
+
+  words
+}
+
+fn split(line: Str) -> List<Text>? { shlex.split(line, skip_comments: true) }
+
+pub fn path_from(word: Str) -> Text {
+  path = respelled(word)
+  if path.has('*') or path.has('?') { fail Mistake.wildcard }
+  if not path.starts_with("/") { fail Mistake.relative_path }
+  if path.has(0) { fail Mistake.zero_byte }
+
+  path
+}
+
+// Removing quotes can join the bytes of a letter, which then has to be spelled as it's staged.
+fn respelled(word: Str) -> Text { system.decode_file_name(system.raw_name_bytes(word)) }
