@@ -12,6 +12,12 @@ pub table Mistake | description: Str {
   zero_byte       | "a path can't have a zero byte"
   extra_words     | "only mkdir may follow the path (put quotes around a path that has spaces)"
   mkdir_to_read   | "mkdir is only for a path that's written"
+  unknown_step    | "expected folder, file or link"
+  not_one_path    | "expected one path after the step (put quotes around a path that has spaces)"
+  not_link_words  | "expected a path and a target after link"
+  step_wildcard   | "a path can't have a wildcard (* or ?)"
+  empty_target    | "a link's target can't be empty"
+  final_slash     | "the path of a file or a link can't end in /"
 }
 
 pub data BadLine { number: Int, mistake: Mistake }
@@ -43,4 +49,4 @@ pub fn path_from(word: Str) -> Text {
 }
 
 // Removing quotes can join the bytes of a letter, which then has to be spelled as it's staged.
-fn respelled(word: Str) -> Text { system.decode_file_name(system.raw_name_bytes(word)) }
+pub fn respelled(word: Str) -> Text { system.decode_file_name(system.raw_name_bytes(word)) }

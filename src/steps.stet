@@ -1,0 +1,49 @@
+// The file of startup steps, which has a line for each thing that the kiosk makes at each start, as
+// in `folder /run/lock`.
+import ./lines { BadLine, Mistake }
+
+pub type Action = folder | file | link(target: Text)
+
+// `origin` is the file's name and the line, as in steps:2, and is only for reports.
+pub data Step { origin: Text, path: Text, action: Action }
+
+pub fn parse(file_name: Str, contents: [u8]) -> List<Step> {
+  var steps = List<Step>()
+  for index, line in lines.text_of(contents).lines() {
+    number = index + 1
+    step = parse_line("{file_name}:{number}", line) catch mistake {
+      // The advice that a need gets about a wildcard doesn't suit a step.
+      fail BadLine { number, mistake: if mistake == :wildcard { :step_wildcard } else { mistake } }
+    }
+
+    if step is some(stated) { steps.push(stated) }
+  }
+
+  steps
+}
+
+// Returns none for a blank line or a comment.
+fn parse_line(origin: Str, line: Str) -> Step? {
+  words = lines.words_of(line)
+  action: Action = match words {
+    [] => return none
+    ["folder", _] => :folder
+    ["file", _] => :file
+    ["link", _, target] => :link(target_from(target))
+    ["folder" | "file", ..] => fail Mistake.not_one_path
+    ["link", ..] => fail Mistake.not_link_words
+    else => fail Mistake.unknown_step
+  }
+
+  path = lines.path_from(words[1])
+  if action is :file | :link(_) and path.ends_with("/") { fail Mistake.final_slash }
+
+  Step { origin, path, action }
+}
+
+fn target_from(word: Str) -> Text {
+  if word.is_empty() { fail Mistake.empty_target }
+  if word.has(0) { fail Mistake.zero_byte }
+
+  lines.respelled(word)
+}

@@ -1,0 +1,42 @@
+import system
+
+test "steps are read in order, with their lines, past comments and blank lines" {
+  contents = "\u{feff}# Locks\nfolder /run/lock/  # why?\r\n\n file '/run/a b'\nlink /run/c ../*"
+  expect parse("boot", contents) == [
+    Step { origin: "boot:2", path: "/run/lock/", action: :folder },
+    Step { origin: "boot:4", path: "/run/a b", action: :file },
+    Step { origin: "boot:5", path: "/run/c", action: :link("../*") },
+  ]
+}
+
+test "a file may have no steps" { expect parse("steps", each("", "# None yet\n\n")) == [] }
+
+test "a mistake is reported with its line" {
+  (line, expected) = each(
+    ("mkdir /a", Mistake.unknown_step),
+    ("''", Mistake.unknown_step),
+    ("folder", Mistake.not_one_path),
+    ("folder /a mkdir", Mistake.not_one_path),
+    ("file /a /b", Mistake.not_one_path),
+    ("link /a", Mistake.not_link_words),
+    ("link /a b c", Mistake.not_link_words),
+    ("link /a ''", Mistake.empty_target),
+    ("link /a b\u{0}", Mistake.zero_byte),
+    ("file /a\u{0}", Mistake.zero_byte),
+    ("folder a", Mistake.relative_path),
+    ("folder '/*'", Mistake.step_wildcard),
+    ("file /a/", Mistake.final_slash),
+    ("link /a/ b", Mistake.final_slash),
+    ("file '/a", Mistake.bad_quoting),
+    ("# Scans\rlink /a /b", Mistake.lone_return),
+  )
+
+  expect parse("steps", "folder /a\n{line}") fails BadLine { number: 2, mistake }
+    and mistake == expected
+}
+
+// Targets are compared as text, so one with the right bytes could still differ from a staged link.
+test "a target is spelled as a staged one with its bytes would be" {
+  expect parse("steps", concat([`link /a \`, [0xc3], `\`, [0xa9, 0xff]]))[0].action
+    == :link("é" + system.decode_file_name([0xff]))
+}
