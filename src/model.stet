@@ -2,7 +2,7 @@
 // calls none of the code that it judges, so that one slip can't change both.
 import system
 import ./kiosk { Kiosk, Start, Storage }
-import ./routes { End, Route }
+import ./routes { End, Following, Route }
 import ./tree { Entry, Tree }
 
 // A proof takes a text as its bytes.
@@ -98,15 +98,27 @@ pub spec data Walk {
   link_count: Int = 0,
   made: List<List<Name>> = [],
   end: End = :found(:folder),
+  following: Following = :every_link,
 }
 
-// Where a whole path leads. The limits here and in `step` are Linux's own, and not the code's.
+// Where a whole path of the application's leads.
 pub spec fn landing(kiosk: Kiosk, start: Start, path: [u8], makes_folders: Bool) -> Walk {
+  landing_by(kiosk, start, path, makes_folders, :every_link)
+}
+
+// The limits here and in `step` are Linux's own, and not the code's.
+pub spec fn landing_by(
+  kiosk: Kiosk,
+  start: Start,
+  path: [u8],
+  makes_folders: Bool,
+  following: Following,
+) -> Walk {
   if size_on_disk(path) > 4095 {
     return Walk { place: [], names: [], end: :blocked(:path_too_long) }
   }
 
-  finish(kiosk, start, makes_folders, Walk { place: [], names: path.parts('/') })
+  finish(kiosk, start, makes_folders, Walk { place: [], names: path.parts('/'), following })
 }
 
 pub spec fn finish(kiosk: Kiosk, start: Start, makes_folders: Bool, walk: Walk) -> Walk {
@@ -131,7 +143,11 @@ pub spec fn step(kiosk: Kiosk, start: Start, makes_folders: Bool, walk: Walk) ->
 
   match entry(kiosk, start, below.place) {
     some(:folder) => below
+    some(leaf) if is_last and walk.following == :lasting_but_last => stopped(below, :found(leaf))
     some(:link(_)) if walk.link_count >= 40 => stopped(below, :blocked(:too_many_links))
+    some(:link(_))
+      if walk.following != :every_link and entry(kiosk, :restart, below.place) is none =>
+        stopped(below, :blocked(:wiped_link))
     some(:link(target)) => through_link(here, target)
     some(leaf) if is_last => stopped(below, :found(leaf))
     some(_) => stopped(below, :blocked(:not_folder))
@@ -169,12 +185,15 @@ pub proof fn step_follows_link(
 
   require name != "", name != ".", name != "..", size_on_disk(name) <= 255
   require entry(kiosk, start, walk.place + [name]) == :link(target)
+  require walk.following != :lasting_but_last or walk.names.size > 1
+  require walk.following == :every_link or entry(kiosk, :restart, walk.place + [name]) is not none
 
   spec next = step(kiosk, start, makes_folders, walk)
   claim next.place == if target.starts_with("/") { [] } else { walk.place }
   claim next.names == target.parts('/') + walk.names[1..]
   claim next.linked_count == target.parts('/').size + max(walk.linked_count - 1, 0)
   claim next.link_count == walk.link_count + 1, next.made == walk.made, next.end == walk.end
+  claim next.following == walk.following
 }
 
 pub spec fn stopped(walk: Walk, end: End) -> Walk {

@@ -19,7 +19,12 @@ pub table Obstacle | description: Str {
   too_many_links   | "too many links, or a loop of them"
   name_too_long    | "this name is too long"
   path_too_long    | "the path is too long"
+  wiped_link       | "this link isn't there after a restart"
 }
+
+// The application follows every link. A startup step is blocked by one that isn't there after a
+// restart, and a step that makes a link doesn't follow one in its last name.
+pub type Following = every_link | lasting | lasting_but_last
 
 // `vacant` means that the last name isn't there but its folder is, so a write would create it.
 pub type End = found(Entry) | vacant | blocked(Obstacle)
@@ -28,11 +33,16 @@ pub type End = found(Entry) | vacant | blocked(Obstacle)
 // in order. `place` is where the route ended.
 pub data Route { hops: List<Hop>, made: List<Place>, place: Place, end: End }
 
-// Follows a path from the kiosk's root, including a link in its last name. With `makes_folders`,
-// the folders that the path itself names are made if they're missing, as by `mkdir -p`.
-pub fn follow(kiosk: Kiosk, start: Start, path: Str, makes_folders: Bool = false) -> Route
-    uses nothing {
-  claim model.agrees(result, model.landing(kiosk, start, path, makes_folders))
+// Follows a path from the kiosk's root. With `makes_folders`, the folders that the path itself
+// names are made if they're missing, as by `mkdir -p`.
+pub fn follow(
+  kiosk: Kiosk,
+  start: Start,
+  path: Str,
+  makes_folders: Bool = false,
+  following: Following = :every_link,
+) -> Route uses nothing {
+  claim model.agrees(result, model.landing_by(kiosk, start, path, makes_folders, following))
 
   // It makes folders only when it's asked to, never in a read-only area or over what's there.
   claim every folder in result.made { may_make(kiosk, start, makes_folders, folder) }
@@ -52,7 +62,7 @@ pub fn follow(kiosk: Kiosk, start: Start, path: Str, makes_folders: Bool = false
     return Route { hops: [], made: [], place: [], end: :blocked(:path_too_long) }
   }
 
-  follow_from(kiosk, start, [], path, makes_folders)
+  follow_from(kiosk, start, [], path, makes_folders, following)
 }
 
 // Follows a path that's relative to `folder`.
@@ -62,10 +72,11 @@ pub fn follow_from(
   folder: Place,
   path: Str,
   makes_folders: Bool = false,
+  following: Following = :every_link,
 ) -> Route uses nothing {
   // The route is the one that the model takes.
-  spec expected =
-    model.finish(kiosk, start, makes_folders, Walk { place: folder, names: path.parts('/') })
+  spec beginning = Walk { place: folder, names: path.parts('/'), following }
+  spec expected = model.finish(kiosk, start, makes_folders, beginning)
   claim model.agrees(result, expected)
 
   claim terminates
@@ -76,7 +87,7 @@ pub fn follow_from(
   claim every hop in result.hops { kiosk.entry_at(hop.link, start) == :link(hop.target) }
 
   // The route ends at what's really there, and never at a link that it should have followed.
-  claim if result.end is :found(entry) { entry is not :link(_) }
+  claim if result.end is :found(:link(_)) { following == :lasting_but_last }
   claim if result.end is :found(entry) and entry != :folder {
     kiosk.entry_at(result.place, start) == entry
   }
@@ -96,13 +107,14 @@ pub fn follow_from(
   var pending = names_last_first(path), own_count = pending.size
 
   // The model takes a step for each name that's popped here.
-  spec var walk = Walk { place: folder, names: path.parts('/') }
+  spec var walk = beginning
   while pending.pop() is some(name) {
     decreases (max_links - hops.size, pending.size)
     invariant model.finish(kiosk, start, makes_folders, walk) == expected
     invariant walk.place == place and walk.made == made and walk.link_count == hops.size
     invariant walk.names == pending.reversed() and walk.linked_count == pending.size - own_count
     invariant walk.end == :found(:folder) and own_count <= pending.size
+    invariant walk.following == following
     invariant if is_plain(folder) { is_plain(place) }
     invariant if is_reachable(kiosk, start, [], folder) { is_reachable(kiosk, start, made, place) }
 
@@ -132,9 +144,13 @@ pub fn follow_from(
 
     match kiosk.entry_at(place, start) {
       some(:folder) => {}
-      some(:link(target)) => {
+      some(:link(target)) if following != :lasting_but_last or not pending.is_empty() => {
         if hops.size == max_links {
           return Route { hops, made, place, end: :blocked(:too_many_links) }
+        }
+
+        if following != :every_link and kiosk.entry_at(place, :restart) is none {
+          return Route { hops, made, place, end: :blocked(:wiped_link) }
         }
 
         proof model.step_follows_link(kiosk, start, makes_folders, before, target)

@@ -78,3 +78,23 @@ test "mkdir makes the path's own folders, where the area can be written" {
   // A link can lead to a folder that the same path has just made.
   expect follow(kiosk, :restart, "/tmp/cache/../../cache/a", makes_folders: true).end == :vacant
 }
+
+test "a step's route ends at a link that a restart wipes, with what came before it" {
+  var kiosk = sample(system: ["run -> tmp"], scratch: ["keep -> /data"])
+  path = "/run/a/../keep/b/x"
+  expect follow(kiosk, :first, path, true, each(:lasting, :lasting_but_last)) == Route {
+    hops: [Hop { link: place("/run"), target: "tmp" }],
+    made: [place("/tmp/a")],
+    place: place("/tmp/keep"),
+    end: :blocked(:wiped_link),
+  }
+
+  kiosk.make(place("/tmp/keep"), :link("/data"))
+  expect follow(kiosk, :first, path, true, :lasting).place == place("/data/b/x")
+}
+
+test "a route can leave a link in its last name unfollowed" {
+  kiosk = sample(system: ["run -> tmp"], scratch: ["keep -> /data"])
+  route = follow(kiosk, :first, "/run/keep", following: :lasting_but_last)
+  expect route.place == place("/tmp/keep") and route.end == :found(:link("/data"))
+}

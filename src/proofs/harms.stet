@@ -196,6 +196,8 @@ spec fn is_probe_of(probe: Walk, walk: Walk, rest: [Name]) -> Bool {
     and probe.made == []
     and walk.end == :found(:folder)
     and probe.end == :found(:folder)
+    and walk.following == :every_link
+    and probe.following == :every_link
 }
 
 proof fn entry_was_checked(
@@ -227,6 +229,8 @@ proof fn steps_agree(kiosk: Kiosk, start: Start, walk: Walk, probe: Walk, rest: 
       and next.link_count >= next_probe.link_count >= 0
       and next.made == []
       and next_probe.made == []
+      and next.following == :every_link
+      and next_probe.following == :every_link
   }
 
   claim if next.end == :found(:folder) {
