@@ -52,6 +52,7 @@ fn reason(fault: Fault) -> Text {
     :kept => "what's written is kept, and has to be erased"
     :folder_kept => "a folder that's made on the way is kept, and has to be erased"
     :moved(from) => "the path no longer leads to what was written at {shown(path_of(from))}"
+    :occupied => "something else is already here"
   }
 }
 

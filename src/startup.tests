@@ -1,0 +1,87 @@
+import ./samples { place, sample }
+import ./tree { path_of }
+
+fn started(take kiosk: Kiosk, contents: Str) -> Kiosk {
+  run(edit kiosk, steps.parse("steps", contents))
+  kiosk
+}
+
+// Returns each start at which the last of these steps fails, with why and where.
+fn failures(take kiosk: Kiosk, contents: Str) -> List<(Start, Fault, Text)> {
+  stated = steps.parse("steps", contents)
+  run(edit kiosk, stated) catch failure {
+    expect failure.step == stated.last()
+    return failure.findings.map(it => (it.start, it.fault, path_of(it.route.place)))
+  }
+
+  []
+}
+
+fn at_every_start(fault: Fault, path: Str) -> List<(Start, Fault, Text)> {
+  [(:first, fault, path), (:restart, fault, path)]
+}
+
+test "each step makes its missing folders, and sees what the earlier ones made" {
+  contents = "folder /tmp/a/b\nlink /data/c/d ../../tmp/a/new\nfile /data/c/d\nlink /tmp/e /data\n"
+  kiosk = started(sample(), contents + "file /tmp/e/f/g")
+  start = each(Start.all)
+  expect kiosk.entry_at(place("/tmp/a/b"), start) == :folder
+  expect kiosk.entry_at(place("/data/c/d"), start) == :link("../../tmp/a/new")
+  expect kiosk.entry_at(place("/tmp/a/new"), start) == :file
+  expect kiosk.entry_at(place("/data/f/g"), start) == :file
+}
+
+test "a step leaves alone what it would make, in any area" {
+  items = ["folder/inside", "file", "link -> gone"]
+  kiosk = sample(system: items, data: items, scratch: items)
+  top = each("", "/data", "/tmp")
+  contents = "folder {top}/folder\nfile {top}/file\nlink {top}/link gone\n"
+  expect failures(kiosk, contents.repeat(2)) == []
+}
+
+test "a file or a link fails if anything else is in its place" {
+  kiosk = sample(system: ["folder/"], data: ["file", "link -> a", "pipe|"], scratch: ["seed"])
+  (line, path) = each(
+    ("file /folder", "/folder"),
+    ("file /data/pipe", "/data/pipe"),
+    ("link /data/file a", "/data/file"),
+    ("link /data/link ./a", "/data/link"),
+    ("link /tmp a", "/tmp"),
+    ("link /tmp/new/. a", "/tmp/new"),
+    ("file /tmp/new/../new", "/tmp/new"),
+    ("link /tmp/new a\nlink /tmp/new b", "/tmp/new"),
+  )
+
+  expect failures(kiosk, line) == at_every_start(:occupied, path)
+  expect failures(kiosk, "link /tmp/seed a") == [(:first, :occupied, "/tmp/seed")]
+}
+
+test "a step that's blocked or read-only fails as a write with mkdir does" {
+  kiosk = sample(system: ["lock -> /tmp/lock"], data: ["file", "loop -> loop"])
+  expect failures(kiosk, "folder /new") == at_every_start(:blocked(:read_only), "/new")
+  expect failures(kiosk, each("file /new", "link /new a")) == at_every_start(:read_only, "/new")
+  expect failures(kiosk, "folder /data/file") == at_every_start(:blocked(:not_folder), "/data/file")
+  expect failures(kiosk, "folder /lock") == at_every_start(:blocked(:missing_target), "/tmp/lock")
+  expect failures(kiosk, "file /data/loop")
+    == at_every_start(:blocked(:too_many_links), "/data/loop")
+}
+
+test "a step follows a link that's staged in scratch space only once it's made again" {
+  kiosk = sample(scratch: ["keep -> /data"])
+  line = each("folder /tmp/keep", "file /tmp/keep/a", "link /tmp/keep/a b")
+  expect failures(kiosk, line) == [(:first, :blocked(:wiped_link), "/tmp/keep")]
+  expect failures(kiosk, "link /tmp/keep /data\n{line}") == []
+}
+
+test "a step can fail for a different reason at each start" {
+  kiosk = sample(system: ["lock -> /tmp/lock"], scratch: ["lock/a/"])
+  expect failures(kiosk, "file /lock/a")
+    == [(:first, :occupied, "/tmp/lock/a"), (:restart, :blocked(:missing_target), "/tmp/lock")]
+}
+
+test "a folder's path has Linux's limit, with or without a final slash" {
+  name = each("tmp/a", "tmp/a/")
+  longest = "/".repeat(4095 - name.size) + name
+  expect failures(sample(), "folder {longest}") == []
+  expect failures(sample(), "folder /{longest}") == at_every_start(:blocked(:path_too_long), "/")
+}
