@@ -1,6 +1,7 @@
-// kiosk-survey --system FOLDER / --persistent FOLDER POINT --scratch FOLDER POINT NEEDS
+// kiosk-survey --system FOLDER / --persistent FOLDER POINT --scratch FOLDER POINT
+//   [--startup FILE] NEEDS
 //
-// Reads the staged folders and the needs, and prints the survey.
+// Reads the staged folders, the startup steps and the needs, and prints the survey.
 import cli
 import io
 import system
@@ -11,6 +12,8 @@ import ./meaning
 import ./needs { Need }
 import ./report
 import ./staging
+import ./startup
+import ./steps { Step }
 import ./verdicts
 
 // The survey changes nothing on the build computer.
@@ -19,8 +22,12 @@ claim never uses files except [files.read]
 // Predicts which of a kiosk's writes fail or vanish at restart. Areas are attached in the order
 // given, starting with the one at /. Each line of NEEDS is survive, erase, write or read, then a
 // path (ending in / for a folder), and then mkdir if the application makes the path's folders.
-data Options { areas: List<AreaOption>, needs: cli.File }
-  where areas.first()?.point() == "/", "the first area has to be attached at /"
+// Each line of the startup file is folder PATH, file PATH or link PATH TARGET.
+data Options {
+  areas: List<AreaOption>,
+  startup: cli.File?,  // make what this file's steps say at each start
+  needs: cli.File,
+} where areas.first()?.point() == "/", "the first area has to be attached at /"
 
 type AreaOption =
   | system(cli.File, Point)      // attach a read-only area
@@ -29,7 +36,7 @@ type AreaOption =
 
 type Point = Text where it.starts_with("/"), "needs an attachment point that starts with /"
 
-Options is cli.Cli { needs as "NEEDS" }
+Options is cli.Cli { startup as "--startup FILE", needs as "NEEDS" }
 
 AreaOption is cli.Cli {
   system as "--system FOLDER POINT"
@@ -57,7 +64,7 @@ fn read_area(storage: Storage, folder: cli.File) -> Area {
 
 data Survey { text: Text, has_passed: Bool }
 
-fn survey(options: [AreaOption], stated: [Need]) -> Survey {
+fn survey(options: [AreaOption], planned: [Step], stated: [Need]) -> Survey {
   // Every folder is read first, so that one that can't be read always stops the survey.
   var areas = options.map(option => option.read_area())
   var kiosk = Kiosk(areas.remove(0))
@@ -65,6 +72,10 @@ fn survey(options: [AreaOption], stated: [Need]) -> Survey {
     assembly.attach(edit kiosk, options[at + 1].point(), area) catch failure {
       return Survey { text: report.of_unattached(kiosk, failure), has_passed: false }
     }
+  }
+
+  startup.run(edit kiosk, planned) catch failure {
+    return Survey { text: report.of_failed_step(kiosk, failure), has_passed: false }
   }
 
   check_needs(kiosk, stated)
@@ -101,18 +112,32 @@ fn main() -> u8 {
     }
   }
 
-  options = cli.read<Options>("kiosk-survey") catch e { return cli.report(e) }
-  outcome = survey(options.areas, needs.parse(io.read(options.needs.path()))) catch e {
+  options = cli.read<Options>("kiosk-survey", reject_repeats: true) catch e { return cli.report(e) }
+  stated = needs.parse(io.read(options.needs.path())) catch e {
     return match e {
-      lines.BadLine(bad) =>
-        complain("{options.needs.text()}:{bad.number}: {bad.mistake.description}")
+      lines.BadLine(bad) => refuse(options.needs, bad)
       needs.NoNeeds(_) => complain("{options.needs.text()}: the file has no needs")
       io.Error(cause) => complain("{cause}")
     }
   }
 
+  var planned = List<Step>()
+  if options.startup is some(file) {
+    planned = steps.parse(file.text(), io.read(file.path())) catch e {
+      return match e {
+        lines.BadLine(bad) => refuse(file, bad)
+        io.Error(cause) => complain("{cause}")
+      }
+    }
+  }
+
+  outcome = survey(options.areas, planned, stated) catch e { return complain("{e}") }
   io.write_stdout(outcome.text) catch e { return complain("the report is incomplete: {e}") }
   if outcome.has_passed { 0 } else { 1 }
+}
+
+fn refuse(file: cli.File, bad: lines.BadLine) -> u8 {
+  complain("{file.text()}:{bad.number}: {bad.mistake.description}")
 }
 
 fn complain(message: Str) -> u8 {

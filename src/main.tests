@@ -252,3 +252,126 @@ test "erase fails if its mkdir leaves a folder in persistent storage" with scena
     expect run_survey(stated) == CommandResult { exit_code: 1, stdout }
   })
 }
+
+fn with_profile(scene: fn()) {
+  paths = [
+    "system/data/.keep",
+    "system/run/.keep",
+    "system/usr/share/profile/Preferences",
+    "system/usr/share/profile/Default/Bookmarks",
+    "data/spool/old.log",
+    "run/lock/old.pid",
+  ]
+
+  with_files(paths, scene)
+}
+
+const run_areas = "--system system / --persistent data /data --scratch run /run"
+
+fn run_startup(steps: Str, needs: Str) -> CommandResult {
+  write_file("steps", steps)
+  run_survey(needs, "{run_areas} --startup steps")
+}
+
+const hidden_in_run = """
+  Hidden beneath /data:
+    system/data/.keep
+
+  Hidden beneath /run:
+    system/run/.keep
+  """
+
+fn failed_start(report: Str) -> CommandResult {
+  stdout = "{report}\n\nThe kiosk can't start as planned, so no needs were checked.\n"
+  CommandResult { exit_code: 1, stdout }
+}
+
+test "needs are judged on the kiosk as the steps leave it" with scenarios {
+  with_profile(() => {
+    stated = """
+      erase /run/lock/printer.lock
+      read /run/net/resolv.conf
+      survive /run/net/resolv.conf
+      read /run/
+
+      """
+    stdout = """
+      ok    erase /run/lock/printer.lock -> /run/lock/printer.lock (scratch)
+      ok    read /run/net/resolv.conf -> /run/net/resolv.conf (scratch)
+      FAIL  survive /run/net/resolv.conf
+            at every start: what's written vanishes at restart
+              ends at /run/net/resolv.conf (scratch)
+      FAIL  read /run/
+            after a restart, through /run/lock/old.pid: there's nothing to read
+              ends at /run/lock/old.pid (scratch)
+
+      {hidden_in_run}
+
+      4 needs, 2 failed, 2 hidden entries
+
+      """
+    expect run_startup("folder /run/lock\nfile /run/net/resolv.conf\nfolder /usr/share/\n", stated)
+      == CommandResult { exit_code: 1, stdout }
+  })
+}
+
+test "only the first step that fails is reported" with scenarios {
+  with_profile(() => {
+    report = """
+      FAIL  steps:3: folder /usr/cache/app
+            at every start: this folder can't be made, because the area is read-only
+              ends at /usr/cache (system)
+      """
+    contents = "folder /run/cache\n\nfolder /usr/cache/app\nfile /usr/ready\n"
+    expect run_startup(contents, "erase /run/cache/\n") == failed_start(report)
+  })
+}
+
+test "a step fails if something else is staged in its place" with scenarios {
+  with_profile(() => {
+    report = """
+      FAIL  steps:1: link /run/lock /data/spool
+            at the first start: something else is already here
+              ends at /run/lock (scratch)
+      """
+    expect run_startup("link /run/lock /data/spool\n", "write /run/lock/printer.lock\n")
+      == failed_start(report)
+  })
+}
+
+test "a step that fails after a restart comes before a later one that fails at the first start"
+    with scenarios {
+  with_profile(() => {
+    result = run_startup("link /data/a /run/lock\nfolder /data/a\nfile /run/lock", "read /")
+    expect result.stdout.starts_with("FAIL  steps:2: folder /data/a\n      after a restart: ")
+  })
+}
+
+test "a step can't make an attachment point" with scenarios {
+  with_profile(() => {
+    write_file("steps", "folder /data/cache")
+    result = run_survey("read /", "--startup steps {run_areas} --scratch run /data/cache")
+    expect result.exit_code == 1 and result.stdout.starts_with("FAIL  attach run at /data/cache\n")
+  })
+}
+
+test "a file with no steps changes nothing" with scenarios {
+  with_profile(() => {
+    expect run_startup("# None yet\n", "read /run/") == run_survey("read /run/", run_areas)
+  })
+}
+
+test "steps that can't be used exit with 2, and print no report" with scenarios {
+  with_profile(() => {
+    expect run_startup("folder /run/lock\nlink /run/scans\n", "erase /run/lock/\n")
+      == refusal("steps:2: expected a path and a target after link")
+    expect run_survey("read /", "--system gone / --startup steps").stderr.contains("steps:2:")
+    expect run_startup("link", "") == refusal("needs: the file has no needs")
+    expect run_survey("read /", "{run_areas} --startup gone")
+      == refusal(`"gone": no such file or folder`)
+
+    write_file("steps", "")
+    twice = run_survey("read /", "{run_areas} --startup steps --startup steps")
+    expect twice.exit_code == 2 and twice.stdout == "" and twice.stderr.contains("given twice")
+  })
+}

@@ -4,6 +4,7 @@ import ./assembly { Hidden, Unattached }
 import ./kiosk { Kiosk, Start }
 import ./needs { Need }
 import ./routes { Route }
+import ./startup { FailedStep }
 import ./tree { path_of }
 import ./verdicts { Fault, Finding }
 
@@ -16,13 +17,30 @@ pub fn of_need(kiosk: Kiosk, need: Need, findings: [Finding]) -> Text {
     return "ok    {stated} -> {located(kiosk, verdicts.route_of(kiosk, need, :restart).place)}\n"
   }
 
-  // A route that fails in the same way at both starts is shown once.
+  "FAIL  {stated}\n{of_findings(kiosk, findings)}"
+}
+
+pub fn of_failed_step(kiosk: Kiosk, failure: FailedStep) -> Text {
+  step = failure.step
+  stated = match step.action {
+    :folder => "folder {step.path}"
+    :file => "file {step.path}"
+    :link(target) => "link {step.path} {target}"
+  }
+
+  "FAIL  {shown(step.origin)}: {shown(stated)}\n"
+    + of_findings(kiosk, failure.findings)
+    + "\nThe kiosk can't start as planned, so no needs were checked.\n"
+}
+
+// A route that fails in the same way at both starts is shown once.
+fn of_findings(kiosk: Kiosk, findings: [Finding]) -> Text {
   var starts_by_failure = Map<Text, List<Start>>()
   for finding in findings {
     starts_by_failure.get_or_insert(of_finding(kiosk, finding), []).push(finding.start)
   }
 
-  var text = "FAIL  {stated}\n"
+  var text = ""
   for failure, starts in starts_by_failure {
     when = match starts {
       [:first] => "at the first start"
