@@ -16,10 +16,20 @@ pub data Attachment { point: Place, area: Area }
 
 fn Area.is_wiped(self, start: Start) -> Bool { start == :restart and @storage == :scratch }
 
+// Returns what's left of the staged entry at a place below the area's top folder.
+fn Area.entry_at(self, below: [Text], start: Start) -> Entry? {
+  if @is_wiped(start) { none } else { @tree.entry_at(below) }
+}
+
 // The attachments are in the order in which they're made. `made` has what the startup steps make,
 // by its place in the kiosk, and is the same for every start. It's kept apart from what's staged,
-// since a restart doesn't wipe it and no area hides it.
-pub type Kiosk { pub readonly attachments: List<Attachment>, pub readonly made: Tree = Tree {} }
+// since a restart doesn't wipe it and no area hides it. `link_origins` names the step that made
+// each link, and is only for reports.
+pub type Kiosk {
+  pub readonly attachments: List<Attachment>,
+  pub readonly made: Tree = Tree {},
+  link_origins: Map<Place, Text> = Map(),
+}
   claim @attachments.size > 0 and @attachments[0].point.is_empty()
 
   // Each later area is attached at a folder that's there at every start.
@@ -38,7 +48,7 @@ pub fn Kiosk.attach(edit self, take point: Place, take area: Area) {
 }
 
 // Makes an entry at every start that lacks it.
-pub fn Kiosk.make(edit self, place: [Text], entry: Entry) {
+pub fn Kiosk.make(edit self, place: [Text], entry: Entry, origin: Str) {
   // Nothing is ever made in a read-only area, or over something else.
   proved require every start: Start { model.can_have(self, start, place, entry) }
 
@@ -54,6 +64,14 @@ pub fn Kiosk.make(edit self, place: [Text], entry: Entry) {
 
   last = place.size - 1
   @made.add(copy place[..last], place[last], entry)
+  if entry is :link(_) { @link_origins.put(copy place, origin) }
+}
+
+// Names the step that made a link. At a start where it's staged already, the step left it alone.
+pub fn Kiosk.origin_of_link(self, link: [Text], start: Start) -> Str? {
+  origin = try @link_origins.get(link)
+  holder = @attachments[@holder_of(link)]
+  if holder.area.entry_at(link[holder.point.size..], start) is none { origin } else { none }
 }
 
 // Returns the position of the attachment that holds a place: the last one made at or above it.
@@ -98,9 +116,8 @@ pub fn Kiosk.entry_at(self, place: [Text], start: Start) -> Entry? {
   below = place[holder.point.size..]
   if below.is_empty() { return :folder }
   if @made.entry_at(place) is some(entry) { return entry }
-  if holder.area.is_wiped(start) { return none }
 
-  holder.area.tree.entry_at(below)
+  holder.area.entry_at(below, start)
 }
 
 // Returns the names that the running kiosk has in a folder, in the order of their bytes.

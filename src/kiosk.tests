@@ -25,8 +25,8 @@ test "a restart empties scratch space, and uncovers nothing" {
 
 test "what's made is there at every start, whether or not it was staged too" {
   var kiosk = sample(scratch: ["lock/old.pid"])
-  kiosk.make(place("/tmp/lock"), :folder)
-  kiosk.make(place("/data/link"), :link("/tmp"))
+  kiosk.make(place("/tmp/lock"), :folder, "steps:1")
+  kiosk.make(place("/data/link"), :link("/tmp"), "steps:1")
   start = each(Start.all)
   expect kiosk.entry_at(place("/tmp/lock"), start) == :folder
   expect kiosk.entry_at(place("/data/link"), start) == :link("/tmp")
@@ -36,8 +36,8 @@ test "what's made is there at every start, whether or not it was staged too" {
 test "a folder lists what's staged and what's made once each, in the order of their bytes" {
   not_utf8 = system.decode_file_name([0x80])
   var kiosk = sample(scratch: ["b/", "d", "é/"])
-  for name in [not_utf8[..], "c", "b", "a"] { kiosk.make(place("/tmp/{name}"), :folder) }
-  kiosk.make(place("/tmp/e"), :file)
+  for name in [not_utf8[..], "c", "b", "a"] { kiosk.make(place("/tmp/{name}"), :folder, "steps:1") }
+  kiosk.make(place("/tmp/e"), :file, "steps:1")
   expect kiosk.names_in(place("/tmp"), :first) == ["a", "b", "c", "d", "e", not_utf8, "é"]
   expect kiosk.names_in(place("/tmp"), :restart) == ["a", "b", "c", "e", not_utf8]
   expect kiosk.names_in(place("/tmp"), :first, skips_files: true) == ["a", "b", "c", not_utf8, "é"]

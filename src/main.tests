@@ -315,6 +315,36 @@ test "needs are judged on the kiosk as the steps leave it" with scenarios {
   })
 }
 
+test "a link that a step made is followed, and shown with its line" with scenarios {
+  with_profile(() => {
+    contents = """
+      # Receipts
+      link /run/state /data/state
+      folder /data/state
+      link /run/app/scans ../../data/spool
+
+      """
+    stated = "survive /run/state/receipts.db\nerase /run/app/scans/passport.jpg\nerase /run/app/\n"
+    stdout = """
+      ok    survive /run/state/receipts.db -> /data/state/receipts.db (persistent)
+      FAIL  erase /run/app/scans/passport.jpg
+            at every start: what's written is kept, and has to be erased
+              link /run/app/scans (scratch, made by steps:4) -> ../../data/spool
+              ends at /data/spool/passport.jpg (persistent)
+      FAIL  erase /run/app/
+            at every start, through /run/app/scans: what's written is kept, and has to be erased
+              link /run/app/scans (scratch, made by steps:4) -> ../../data/spool
+              ends at /data/spool (persistent)
+
+      {hidden_in_run}
+
+      3 needs, 2 failed, 2 hidden entries
+
+      """
+    expect run_startup(contents, stated) == CommandResult { exit_code: 1, stdout }
+  })
+}
+
 test "only the first step that fails is reported" with scenarios {
   with_profile(() => {
     report = """
@@ -336,6 +366,19 @@ test "a step fails if something else is staged in its place" with scenarios {
       """
     expect run_startup("link /run/lock /data/spool\n", "write /run/lock/printer.lock\n")
       == failed_start(report)
+  })
+}
+
+test "a step that relies on a staged folder in scratch space fails after a restart" with scenarios {
+  with_profile(() => {
+    report = """
+      FAIL  steps:2: file /data/lock/printer.lock
+            after a restart: a link leads to this missing folder, and mkdir doesn't make a link's target
+              link /data/lock (persistent, made by steps:1) -> /run/lock
+              ends at /run/lock (scratch)
+      """
+    contents = "link /data/lock /run/lock\nfile /data/lock/printer.lock\nfolder /run/lock\n"
+    expect run_startup(contents, "write /data/lock/printer.lock\n") == failed_start(report)
   })
 }
 

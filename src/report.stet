@@ -3,7 +3,7 @@ import system
 import ./assembly { Hidden, Unattached }
 import ./kiosk { Kiosk, Start }
 import ./needs { Need }
-import ./routes { Route }
+import ./routes { Hop, Route }
 import ./startup { FailedStep }
 import ./tree { path_of }
 import ./verdicts { Fault, Finding }
@@ -56,7 +56,7 @@ fn of_findings(kiosk: Kiosk, findings: [Finding]) -> Text {
 
 fn of_finding(kiosk: Kiosk, finding: Finding) -> Text {
   via = if finding.via is some(place) { ", through {shown(path_of(place))}" } else { "" }
-  "{via}: {reason(finding.fault)}\n{of_route(kiosk, finding.route)}"
+  "{via}: {reason(finding.fault)}\n{of_route(kiosk, finding.start, finding.route)}"
 }
 
 fn reason(fault: Fault) -> Text {
@@ -84,16 +84,25 @@ pub fn of_unattached(kiosk: Kiosk, failure: Unattached) -> Text {
   }
 
   "FAIL  attach {shown(failure.staged_at)} at {shown(failure.point)}\n      {problem}\n"
-    + of_route(kiosk, failure.route)
+    + of_route(kiosk, :restart, failure.route)
     + "\nThe kiosk can't be assembled, so no needs were checked.\n"
 }
 
-fn of_route(kiosk: Kiosk, route: Route) -> Text {
+fn of_route(kiosk: Kiosk, start: Start, route: Route) -> Text {
   // A loop goes round until the limit, so each of its links is shown just once.
   hops = if route.end == :blocked(:too_many_links) { Set.of(route.hops).keys() } else { route.hops }
-  links = hops.map(hop => "        link {located(kiosk, hop.link)} -> {shown(hop.target)}\n")
+  links = hops.map(hop => of_hop(kiosk, start, hop))
   folders = route.made.map(folder => "        makes {located(kiosk, folder)}\n")
   (links + folders).join("") + "        ends at {located(kiosk, route.place)}\n"
+}
+
+fn of_hop(kiosk: Kiosk, start: Start, hop: Hop) -> Text {
+  var about = Text(kiosk.storage_at(hop.link).name)
+  if kiosk.origin_of_link(hop.link, start) is some(origin) {
+    about.add(", made by {shown(origin)}")
+  }
+
+  "        link {shown(path_of(hop.link))} ({about}) -> {shown(hop.target)}\n"
 }
 
 // Groups the entries by the attachment point that hides them, and names each as it's staged.

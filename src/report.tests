@@ -2,10 +2,14 @@ import ./assembly
 import ./needs { Kind }
 import ./routes
 import ./samples { area, sample }
+import ./startup
+import ./steps
 
 test "a loop of links is shown once" {
   kiosk = sample(system: ["a -> data/b"], data: ["b -> /a"])
-  expect of_route(kiosk, routes.follow(kiosk, :first, "/a")).lines().map(line => line.trim())
+  expect of_route(kiosk, :first, routes.follow(kiosk, :first, "/a"))
+      .lines()
+      .map(line => line.trim())
     == ["link /a (system) -> data/b", "link /data/b (persistent) -> /a", "ends at /a (system)"]
 }
 
@@ -129,4 +133,40 @@ test "no staged name or path can forge a line of the report" {
   }
 
   expect text.contains(`a\x0aok`) and not text.contains(name)
+}
+
+test "a link is marked with the first step that made it, at the starts that lacked it" {
+  var kiosk = sample(data: ["b -> c"], scratch: ["a -> /data/b"])
+  contents = "link /tmp/a /data/b\nlink /data/b c\n" + "link /data/c d\n".repeat(2)
+  startup.run(edit kiosk, steps.parse("etc/boot", contents))
+  expect lines_for(kiosk, Need { kind: :erase, path: "/tmp/a" })
+      .filter(it => it.starts_with("link"))
+    == [
+      "link /tmp/a (scratch) -> /data/b",
+      "link /data/b (persistent) -> c",
+      "link /data/c (persistent, made by etc/boot:3) -> d",
+      "link /tmp/a (scratch, made by etc/boot:1) -> /data/b",
+      "link /data/b (persistent) -> c",
+      "link /data/c (persistent, made by etc/boot:3) -> d",
+    ]
+}
+
+fn failure_of(take kiosk: Kiosk, file_name: Str, contents: Str) -> Text {
+  stated = steps.parse(file_name, contents)
+  startup.run(edit kiosk, stated) catch failure { return of_failed_step(kiosk, failure) }
+
+  panic("the steps succeeded")
+}
+
+test "a step that would follow a wiped link ends at that link" {
+  expect failure_of(sample(scratch: ["a -> /data"]), "steps", "file /tmp/a/b").lines()[..3] == [
+    "FAIL  steps:1: file /tmp/a/b",
+    "      at the first start: this link isn't there after a restart",
+    "        ends at /tmp/a (scratch)",
+  ]
+}
+
+test "no step, nor its file's name, can forge a line of the report" {
+  text = failure_of(sample(), "a\nok", `link /tmp/a /` + "\n" + `link $'/tmp/a/a\nok' $'a\nok'`)
+  expect text.count(`a\x0aok`) == 5 and not text.contains("\nok")
 }

@@ -89,7 +89,7 @@ test "a step's route ends at a link that a restart wipes, with what came before 
     end: :blocked(:wiped_link),
   }
 
-  kiosk.make(place("/tmp/keep"), :link("/data"))
+  kiosk.make(place("/tmp/keep"), :link("/data"), "steps:1")
   expect follow(kiosk, :first, path, true, :lasting).place == place("/data/b/x")
 }
 

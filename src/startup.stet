@@ -29,9 +29,9 @@ fn run_step(edit kiosk: Kiosk, step: Step) {
   if not findings.is_empty() { fail FailedStep { step, findings } }
 
   // The first start needs the same things at the same places, but may have some of them staged.
-  for folder in planned.route.made { kiosk.make(folder, :folder) }
+  for folder in planned.route.made { kiosk.make(folder, :folder, step.origin) }
   for item in planned.items {
-    kiosk.make((copy planned.route.place) + item.below, item.entry)
+    kiosk.make((copy planned.route.place) + item.below, item.entry, step.origin)
   }
 }
 

@@ -117,14 +117,14 @@ test "a lost entry is named even if the need fails in another way" {
 
 test "an entry that's made again isn't lost, but what was staged inside it is" {
   var kiosk = sample(scratch: ["gone", "lock/old.pid", "lock/ready"])
-  kiosk.make(place("/tmp/lock"), :folder)
-  kiosk.make(place("/tmp/lock/ready"), :file)
+  kiosk.make(place("/tmp/lock"), :folder, "steps:1")
+  kiosk.make(place("/tmp/lock/ready"), :file, "steps:1")
   expect lost(kiosk, "read /tmp/") == ["/tmp/gone", "/tmp/lock/old.pid"]
 }
 
 test "a link that's made can take passenger data to persistent storage" {
   var kiosk = sample()
-  kiosk.make(place("/tmp/app"), :folder)
-  kiosk.make(place("/tmp/app/scans"), :link("/data"))
+  kiosk.make(place("/tmp/app"), :folder, "steps:1")
+  kiosk.make(place("/tmp/app/scans"), :link("/data"), "steps:1")
   expect faults(kiosk, each("erase /tmp/app/scans/a", "erase /tmp/")) == ([:kept], [:kept])
 }
