@@ -12,9 +12,10 @@ pub table Mistake | description: Str {
   zero_byte       | "a path can't have a zero byte"
   extra_words     | "only mkdir may follow the path (put quotes around a path that has spaces)"
   mkdir_to_read   | "mkdir is only for a path that's written"
-  unknown_step    | "expected folder, file or link"
+  unknown_step    | "expected folder, file, link or copy"
   not_one_path    | "expected one path after the step (put quotes around a path that has spaces)"
   not_link_words  | "expected a path and a target after link"
+  not_copy_words  | "expected a path and a source after copy"
   step_wildcard   | "a path can't have a wildcard (* or ?)"
   empty_target    | "a link's target can't be empty"
   final_slash     | "the path of a file or a link can't end in /"

@@ -22,7 +22,7 @@ claim never uses files except [files.read]
 // Predicts which of a kiosk's writes fail or vanish at restart. Areas are attached in the order
 // given, starting with the one at /. Each line of NEEDS is survive, erase, write or read, then a
 // path (ending in / for a folder), and then mkdir if the application makes the path's folders.
-// Each line of the startup file is folder PATH, file PATH or link PATH TARGET.
+// Each line of the startup file is folder PATH, file PATH, link PATH TARGET or copy PATH SOURCE.
 data Options {
   areas: List<AreaOption>,
   startup: cli.File?,  // make what this file's steps say at each start

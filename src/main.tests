@@ -418,3 +418,45 @@ test "steps that can't be used exit with 2, and print no report" with scenarios 
     expect twice.exit_code == 2 and twice.stdout == "" and twice.stderr.contains("given twice")
   })
 }
+
+test "what's copied is there at every start" with scenarios {
+  with_profile(() => {
+    contents = """
+      file /run/profile/Preferences
+      copy /run/profile /usr/share/profile
+      copy /data/profile /usr/share/profile
+
+      """
+    stated = """
+      read /run/profile/Default/Bookmarks
+      read /run/profile/
+      erase /run/profile/
+      survive /data/profile/Default/Bookmarks
+
+      """
+    stdout = """
+      ok    read /run/profile/Default/Bookmarks -> /run/profile/Default/Bookmarks (scratch)
+      ok    read /run/profile/ -> /run/profile (scratch)
+      ok    erase /run/profile/ -> /run/profile (scratch)
+      ok    survive /data/profile/Default/Bookmarks -> /data/profile/Default/Bookmarks (persistent)
+
+      {hidden_in_run}
+
+      4 needs, 0 failed, 2 hidden entries
+
+      """
+    expect run_startup(contents, stated) == CommandResult { exit_code: 0, stdout }
+  })
+}
+
+test "a folder in persistent storage can't be copied" with scenarios {
+  with_profile(() => {
+    report = """
+      FAIL  steps:1: copy /run/spool /data/spool
+            at every start: only a folder that's wholly in one read-only area can be copied
+              ends at /data/spool (persistent)
+      """
+    expect run_startup("copy /run/spool /data/spool\n", "erase /run/spool/\n")
+      == failed_start(report)
+  })
+}

@@ -26,6 +26,7 @@ pub fn of_failed_step(kiosk: Kiosk, failure: FailedStep) -> Text {
     :folder => "folder {step.path}"
     :file => "file {step.path}"
     :link(target) => "link {step.path} {target}"
+    :copy_of(source) => "copy {step.path} {source}"
   }
 
   "FAIL  {shown(step.origin)}: {shown(stated)}\n"
@@ -71,6 +72,7 @@ fn reason(fault: Fault) -> Text {
     :folder_kept => "a folder that's made on the way is kept, and has to be erased"
     :moved(from) => "the path no longer leads to what was written at {shown(path_of(from))}"
     :occupied => "something else is already here"
+    :uncopyable => "only a folder that's wholly in one read-only area can be copied"
   }
 }
 

@@ -170,3 +170,13 @@ test "no step, nor its file's name, can forge a line of the report" {
   text = failure_of(sample(), "a\nok", `link /tmp/a /` + "\n" + `link $'/tmp/a/a\nok' $'a\nok'`)
   expect text.count(`a\x0aok`) == 5 and not text.contains("\nok")
 }
+
+test "a copied link that takes passenger data to persistent storage is shown with the copy's line" {
+  var kiosk = sample(system: ["seed/app/scans -> ../../data"])
+  startup.run(edit kiosk, steps.parse("steps", "\ncopy /tmp /seed"))
+  expect lines_for(kiosk, Need { kind: :erase, path: "/tmp/" })[1..] == [
+    "at every start, through /tmp/app/scans: what's written is kept, and has to be erased",
+    "link /tmp/app/scans (scratch, made by steps:2) -> ../../data",
+    "ends at /data (persistent)",
+  ]
+}

@@ -36,7 +36,7 @@ fn run_step(edit kiosk: Kiosk, step: Step) {
 }
 
 fn plan(kiosk: Kiosk, step: Step, start: Start) -> Plan {
-  items = items_of(step)
+  items = items_of(kiosk, step, start)
   route = route_of(kiosk, step, start)
   if route.end is :blocked(obstacle) { fail Finding { start, route, fault: :blocked(obstacle) } }
 
@@ -50,11 +50,47 @@ fn plan(kiosk: Kiosk, step: Step, start: Start) -> Plan {
   Plan { route, items }
 }
 
-fn items_of(step: Step) -> List<Item> {
+fn items_of(kiosk: Kiosk, step: Step, start: Start) -> List<Item> {
   match step.action {
     :folder => []
     :file => [Item { below: [], entry: :file }]
     :link(target) => [Item { below: [], entry: :link(target) }]
+    :copy_of(source) => {
+      var items = List<Item>()
+      add_contents(edit items, kiosk, folder_to_copy(kiosk, source, start), [])
+      items
+    }
+  }
+}
+
+fn folder_to_copy(kiosk: Kiosk, source: Str, start: Start) -> Place {
+  route = routes.follow(kiosk, start, source, following: :lasting)
+  if route.end == :blocked(:wiped_link) {
+    fail Finding { start, route, fault: :blocked(:wiped_link) }
+  }
+
+  if route.end != :found(:folder) or not is_wholly_read_only(kiosk, route.place) {
+    fail Finding { start, route, fault: :uncopyable }
+  }
+
+  route.place
+}
+
+fn is_wholly_read_only(kiosk: Kiosk, folder: Place) -> Bool {
+  kiosk.storage_at(folder) == :system
+    and not kiosk.attachments.any(
+      it => it.point.size > folder.size and it.point.starts_with(folder)
+    )
+}
+
+// Adds all that's in the folder at `above` under `top`, in name order, with each folder's contents
+// just after it. `top` is read-only, so it has the same at either start.
+fn add_contents(edit items: List<Item>, kiosk: Kiosk, top: Place, above: Place) {
+  for name in kiosk.names_in((copy top) + above, :restart) {
+    below = (copy above) + [name]
+    entry = kiosk.entry_at((copy top) + below, :restart) else panic("a listed name has an entry")
+    items.push(Item { below, entry })
+    if entry == :folder { add_contents(edit items, kiosk, top, below) }
   }
 }
 
@@ -62,7 +98,8 @@ fn route_of(kiosk: Kiosk, step: Step, start: Start) -> Route {
   match step.action {
     // A final slash has the last name made too. It takes the place of the first, which `follow`
     // doesn't need, so that it doesn't count toward the limit on a path's length.
-    :folder => routes.follow(kiosk, start, "{step.path.trim_prefix("/")}/", true, :lasting)
+    :folder | :copy_of(_) =>
+      routes.follow(kiosk, start, "{step.path.trim_prefix("/")}/", true, :lasting)
     :file => routes.follow(kiosk, start, step.path, true, :lasting)
     :link(_) => routes.follow(kiosk, start, step.path, true, :lasting_but_last)
   }
@@ -73,7 +110,7 @@ fn fault_of(kiosk: Kiosk, start: Start, route: Route, place: Place, entry: Entry
   present: Entry? = if route.made.has(place) { :folder } else { kiosk.entry_at(place, start) }
   if present == entry { return none }
   if present is not none { return :occupied }
-  if kiosk.storage_at(place) == :system { return :read_only }
+  if kiosk.storage_at(place) != :system { return none }
 
-  none
+  if entry == :folder { :blocked(:read_only) } else { :read_only }
 }

@@ -1,4 +1,4 @@
-import ./samples { place, sample }
+import ./samples { area, place, sample }
 import ./tree { path_of }
 
 fn started(take kiosk: Kiosk, contents: Str) -> Kiosk {
@@ -84,4 +84,48 @@ test "a folder's path has Linux's limit, with or without a final slash" {
   longest = "/".repeat(4095 - name.size) + name
   expect failures(sample(), "folder {longest}") == []
   expect failures(sample(), "folder /{longest}") == at_every_start(:blocked(:path_too_long), "/")
+}
+
+test "copy makes each entry at any depth, with links as they're written" {
+  staged = sample(system: ["seed -> usr", "usr/a/b/c", "usr/empty/", "usr/pipe|", "usr/up -> .."])
+  kiosk = started(staged, "copy /tmp/new/copy /seed\n".repeat(2))
+  start = each(Start.all)
+  expect kiosk.names_in(place("/tmp/new/copy"), start) == ["a", "empty", "pipe", "up"]
+  expect kiosk.entry_at(place("/tmp/new/copy/a/b/c"), start) == :file
+  expect kiosk.entry_at(place("/tmp/new/copy/pipe"), start) == :special
+  expect kiosk.entry_at(place("/tmp/new/copy/up"), start) == :link("..")
+  expect kiosk.names_in(place("/tmp/new/copy/up"), start) == []
+}
+
+test "copy fails at the first entry that has something else in its place, and follows no link" {
+  system = ["usr/a/z", "usr/a.b", "usr/b/c"]
+  expect failures(sample(system, data: ["a/z/", "a.b/"]), "copy /data /usr")
+    == at_every_start(:occupied, "/data/a/z")
+  expect failures(sample(system, data: ["b -> a"]), "copy /data /usr")
+    == at_every_start(:occupied, "/data/b")
+  expect failures(sample(system), "copy /tmp/a.b/.. /usr") == at_every_start(:occupied, "/tmp/a.b")
+  expect failures(sample(system), "copy /tmp/a/.. /usr") == []
+}
+
+test "copy makes nothing in a read-only area, even one that's attached inside its path" {
+  var kiosk = sample(system: ["usr/a/b", "opt/a/c/"], data: ["a/"])
+  kiosk.attach(place("/data/a"), area(:system, []))
+  expect failures(kiosk, "copy /data /usr") == at_every_start(:read_only, "/data/a/b")
+  expect failures(kiosk, "copy /data /opt") == at_every_start(:blocked(:read_only), "/data/a/c")
+  expect failures(kiosk, "copy /usr /usr\ncopy /tmp /data/a") == []
+}
+
+test "only a folder that's wholly in one read-only area is copied, and that's checked first" {
+  var kiosk = sample(system: ["file", "usr/lib/"])
+  kiosk.attach(place("/usr/lib"), area(:system, []))
+  source = each("/", "/usr", "/data", "/tmp", "/file", "/gone")
+  expect failures(kiosk, "copy /new {source}") == at_every_start(:uncopyable, source)
+}
+
+test "a source isn't reached through what's only staged in scratch space" {
+  kiosk = sample(system: ["usr/link -> /usr"], scratch: ["a/", "link -> /usr"])
+  expect failures(kiosk, "copy /data /tmp/a/../../usr") == [(:restart, :uncopyable, "/tmp/a")]
+  expect failures(kiosk, "copy /data /tmp/link")
+    == [(:first, :blocked(:wiped_link), "/tmp/link"), (:restart, :uncopyable, "/tmp/link")]
+  expect failures(kiosk, "copy /tmp /usr\ncopy /data /tmp/link") == []
 }

@@ -2,7 +2,7 @@
 // in `folder /run/lock`.
 import ./lines { BadLine, Mistake }
 
-pub type Action = folder | file | link(target: Text)
+pub type Action = folder | file | link(target: Text) | copy_of(source: Text)
 
 // `origin` is the file's name and the line, as in steps:2, and is only for reports.
 pub data Step { origin: Text, path: Text, action: Action }
@@ -30,8 +30,10 @@ fn parse_line(origin: Str, line: Str) -> Step? {
     ["folder", _] => :folder
     ["file", _] => :file
     ["link", _, target] => :link(target_from(target))
+    ["copy", _, source] => :copy_of(lines.path_from(source))
     ["folder" | "file", ..] => fail Mistake.not_one_path
     ["link", ..] => fail Mistake.not_link_words
+    ["copy", ..] => fail Mistake.not_copy_words
     else => fail Mistake.unknown_step
   }
 

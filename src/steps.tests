@@ -9,6 +9,11 @@ test "steps are read in order, with their lines, past comments and blank lines" 
   ]
 }
 
+test "either of a copy's paths may end in a slash" {
+  expect parse("steps", "copy /a/ /b/")
+    == [Step { origin: "steps:1", path: "/a/", action: :copy_of("/b/") }]
+}
+
 test "a file may have no steps" { expect parse("steps", each("", "# None yet\n\n")) == [] }
 
 test "a mistake is reported with its line" {
@@ -20,6 +25,9 @@ test "a mistake is reported with its line" {
     ("file /a /b", Mistake.not_one_path),
     ("link /a", Mistake.not_link_words),
     ("link /a b c", Mistake.not_link_words),
+    ("copy /a", Mistake.not_copy_words),
+    ("copy /a b", Mistake.relative_path),
+    ("copy /a /b?", Mistake.step_wildcard),
     ("link /a ''", Mistake.empty_target),
     ("link /a b\u{0}", Mistake.zero_byte),
     ("file /a\u{0}", Mistake.zero_byte),

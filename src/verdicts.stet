@@ -19,6 +19,7 @@ pub type Fault =
   | folder_kept         // The path ends in scratch space, but mkdir leaves a folder on the way.
   | moved(from: Place)  // The path no longer leads to what was written before the restart.
   | occupied            // A startup step finds something else where it would make an entry.
+  | uncopyable
 
 // `via` is set if the route starts at something inside the need's folder, and not at its path.
 pub data Finding { start: Start, route: Route, fault: Fault, via: Place? = none }
