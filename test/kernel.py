@@ -2,12 +2,13 @@
 """Compares the built program, $PROGRAM, with Linux itself on random kiosks.
 
 Each kiosk is copied into two plain folders, one for each start. The writes are then really made
-there, by openat2 with RESOLVE_IN_ROOT, which has the kernel treat that folder as /.
+there, by openat2 with RESOLVE_IN_ROOT, which has the kernel treat that folder as /. Each kiosk is
+then given startup steps, which are really run, and is compared again.
 """
-import ctypes, errno, itertools, os, random, re, shutil, struct, subprocess, sys
+import contextlib, ctypes, errno, itertools, os, random, re, shutil, struct, subprocess, sys
 from collections import Counter
 
-KIOSKS, NEEDS_EACH = 500, 80
+KIOSKS, NEEDS_EACH, STEPS_EACH, NEEDS_AFTER_STEPS = 500, 80, 12, 25
 SYS_OPENAT2, RESOLVE_IN_ROOT = 437, 0x10
 FOLDER = os.O_PATH | os.O_DIRECTORY
 STARTS = ["first", "restart"]
@@ -40,12 +41,32 @@ def land(root, path, flags=os.O_PATH):
 
 
 def is_within(place, point):
-    return os.path.commonpath([place, point]) == point
+    return place == point or place.startswith(point.rstrip("/") + "/")
+
+
+def entry_at(path):
+    if os.path.islink(path):
+        return "-> " + os.readlink(path)
+    return "folder" if os.path.isdir(path) else "file" if os.path.exists(path) else None
+
+
+def entries_below(top):
+    """Lists each folder before its contents, and follows no link."""
+    for entry in os.scandir(top):
+        yield entry.name
+        if entry.is_dir(follow_symlinks=False):
+            yield from (f"{entry.name}/{below}" for below in entries_below(entry.path))
+
+
+def relink(link, target):
+    os.remove(link)
+    os.symlink(target, link)
 
 
 class Kiosk:
     def __init__(self):
         self.areas, self.hidden = {}, []  # An area is its storage and its folder, by its point.
+        self.staged_links = []  # These are the ones in scratch space.
         for start in STARTS:
             os.mkdir(start)
 
@@ -72,6 +93,9 @@ class Kiosk:
             else:
                 shutil.copytree(staged, start + place, symlinks=True)
         self.areas[place] = (storage, staged)
+        if storage == "scratch":
+            links = [it for it in entries_below(staged) if os.path.islink(f"{staged}/{it}")]
+            self.staged_links += [os.path.join(place, link) for link in links]
 
     def use(self, start, kind, path, is_folder):
         """Reads or writes a path, and returns where that landed if it meets the need."""
@@ -108,16 +132,20 @@ class Kiosk:
     def losses(self, kind, path):
         return self.lost_entries(path, set()) if kind == "read" and path.endswith("/") else []
 
-    def try_need(self, start, kind, path, makes_folders):
-        """Returns where the path landed if that meets the need, and whether it made a lasting folder."""
+    def make_folders(self, start, path):
         names, made = path.split("/"), []
-        for depth in range(1, len(names) - 1) if makes_folders else []:
+        for depth in range(1, len(names) - 1):
             parent = land(start, "/".join(names[:depth]) + "/", FOLDER)
             if parent and self.storage(parent) != "system":
                 folder = os.path.join(start + parent, names[depth])
                 if not os.path.lexists(folder):
                     os.mkdir(folder)
                     made.append(folder)
+        return made
+
+    def try_need(self, start, kind, path, makes_folders):
+        """Returns where the path landed if that meets the need, and whether it made a lasting folder."""
+        made = self.make_folders(start, path) if makes_folders else []
         place = self.use(start, kind, path, path.endswith("/"))
         for folder in reversed(made):
             os.rmdir(folder)
@@ -137,6 +165,66 @@ class Kiosk:
         if kind == "erase" and any(leaves):
             return [start for start, is_left in zip(STARTS, leaves) if is_left]
         return f"{restart} ({self.storage(restart)})"
+
+    @contextlib.contextmanager
+    def without_wiped_links(self, start):
+        """Turns each link that a restart wipes into a loop, so that the kernel won't follow it."""
+        wiped = [link for link in self.staged_links if not os.path.lexists("restart" + link)]
+        targets = {start + link: os.readlink(start + link) for link in wiped if start == "first"}
+        for link in targets:
+            relink(link, os.path.basename(link))
+        yield
+        for link, target in targets.items():
+            relink(link, target)
+
+    def wanted_by(self, start, made, action, path, other=None):
+        """Makes a step's folders, and returns the other entries that it needs, or None if it can't."""
+        if action == "copy":
+            source = land(start, other, FOLDER)
+            if not source or self.storage(source) != "system":
+                return None
+            if any(point != source and is_within(point, source) for point in self.areas):
+                return None
+        made += self.make_folders(start, path + "/" * (action in ["folder", "copy"]))
+        if action == "file":
+            place = land(start, path) or self.use(start, "write", path, False)
+            return place and {place: "file"}
+        if action == "link":
+            above, name = path.rsplit("/", 1)
+            parent = land(start, above + "/", FOLDER)
+            return parent and {os.path.abspath(os.path.join(parent, name)): "-> " + other}
+        place = land(start, path, FOLDER)
+        copied = entries_below(start + source) if action == "copy" else []
+        return place and {os.path.join(place, it): entry_at(f"{start}{source}/{it}") for it in copied}
+
+    def try_step(self, start, made, step):
+        with self.without_wiped_links(start):
+            wanted = self.wanted_by(start, made, *step)
+        for place, entry in (wanted or {}).items():
+            if entry_at(start + place) == entry:
+                continue
+            if entry_at(start + place) or self.storage(place) == "system":
+                return False
+            if entry == "folder":
+                os.mkdir(start + place)
+            elif entry == "file":
+                os.mknod(start + place)
+            else:
+                os.symlink(entry.removeprefix("-> "), start + place)
+            made.append(start + place)
+        return wanted is not None
+
+    def run_step(self, step):
+        """Returns the starts at which a step fails. If there are any, it undoes the step."""
+        made = []
+        failed = [start for start in STARTS if not self.try_step(start, made, step)]
+        for path in reversed(made):
+            if failed:
+                (os.rmdir if entry_at(path) == "folder" else os.remove)(path)
+            else:
+                place = path[path.index("/"):]
+                assert entry_at("first" + place) == entry_at("restart" + place), (step, place)
+        return failed
 
 
 def random_path(rng):
@@ -170,7 +258,8 @@ def reported_verdicts(report):
         if block.startswith("ok"):
             yield block.strip().split(" -> ")[1]
         else:
-            yield [start for start in STARTS if words[start] in block or "at every start" in block]
+            whens = re.findall(r"^      (\w[^:,]*)", block, re.M)
+            yield [start for start in STARTS if words[start] in whens or "at every start" in whens]
 
 
 def survey(arguments, needs):
@@ -198,7 +287,69 @@ def compare_limits():
     assert list(reported_verdicts(survey(["--persistent", "area", "/"], needs).stdout)) == expected
 
 
-def compare(rng, tally):
+def path_in(rng, points):
+    return rng.choice(["", *points]) + "/" + random_path(rng)
+
+
+def random_needs(rng, kiosk, count):
+    needs = []
+    for kind in rng.choices(list(ALLOWED), k=count):
+        path = path_in(rng, kiosk.areas) + rng.choice(["", "", "/"])
+        needs.append((kind, path, kind != "read" and rng.random() < 0.4))
+    return needs
+
+
+def random_step(rng, kiosk, kept):
+    action, path = rng.choice(["folder", "file", "link", "copy"]), path_in(rng, kiosk.areas)
+    # Most random paths are blocked, so these start from something that's there.
+    places = ["/" + it for it in sorted(entries_below("first"))]
+    links = [step[1] for step in kept if step[0] == "link"]
+    if places and rng.random() < 0.6:
+        path = rng.choice(rng.choice([places, links or places])) + rng.choice(["", "/new", "/" + random_path(rng)])
+    if action == "folder":
+        return action, path
+    if action == "copy":
+        system = [it for it in places if kiosk.storage(it) == "system" and entry_at("first" + it) != "file"]
+        return action, path, rng.choice(system if system and rng.random() < 0.8 else [path_in(rng, kiosk.areas)])
+    path = path.rstrip("/") or "/."
+    if action == "file":
+        return action, path
+    if kiosk.staged_links and rng.random() < 0.3:
+        link = rng.choice(kiosk.staged_links)
+        return action, link, os.readlink("first" + link)
+    return action, path, rng.choice([random_path(rng), path_in(rng, kiosk.areas), rng.choice(places or ["/"])])
+
+
+def compare_steps(rng, kiosk, arguments, tally):
+    """Keeps the steps that succeed, and tries each of the others after those that came before it."""
+    kept, arguments = [], [*arguments, "--startup", "steps"]
+
+    def write_steps(steps):
+        with open("steps", "w") as file:
+            file.writelines(" ".join(step) + "\n" for step in steps)
+
+    for _ in range(STEPS_EACH):
+        step = random_step(rng, kiosk, kept)
+        failed = kiosk.run_step(step)
+        tally[f"{step[0]} fails {failed}" if failed else f"{step[0]} ok"] += 1
+        if not failed:
+            kept.append(step)
+            continue
+        write_steps([*kept, step])
+        run = survey(arguments, [("read", "/", False)])
+        assert run.returncode == 1, (kept, step, run)
+        assert run.stdout.startswith(f"FAIL  steps:{len(kept) + 1}: {' '.join(step)}\n"), (kept, step, run)
+        assert list(reported_verdicts(run.stdout)) == [failed], (kept, step, failed, run)
+        tally["wiped link"] += run.stdout.count("this link isn't there after a restart")
+
+    write_steps(kept)
+    needs = random_needs(rng, kiosk, NEEDS_AFTER_STEPS) + [("read", point + "/", False) for point in kiosk.areas]
+    run = survey(arguments, needs)
+    compare_needs(kiosk, needs, run, tally)
+    tally["made links"] += run.stdout.count(", made by steps:")
+
+
+def compare(rng, tally, step_tally):
     kiosk, arguments, is_attachable = Kiosk(), [], True
     for number, storage in enumerate(["system"] + rng.sample(ALLOWED["read"] * 2, 4)):
         staged, point = f"area{number}", "/"
@@ -218,10 +369,7 @@ def compare(rng, tally):
                 is_attachable = False
         arguments += [f"--{storage}", staged, point]
 
-    needs = []
-    for kind in rng.choices(list(ALLOWED), k=NEEDS_EACH):
-        path = rng.choice(["", *kiosk.areas]) + "/" + random_path(rng) + rng.choice(["", "", "/"])
-        needs.append((kind, path, kind != "read" and rng.random() < 0.4))
+    needs = random_needs(rng, kiosk, NEEDS_EACH)
     # Few of those make a folder in one area and end in another, so these go from each to each.
     for source, target in itertools.permutations(kiosk.areas, 2):
         out, back = (rng.choice(["new", random_path(rng)]) for _ in range(2))
@@ -233,18 +381,23 @@ def compare(rng, tally):
         tally["can't attach"] += 1
         return
 
+    compare_needs(kiosk, needs, run, tally)
+    compare_steps(rng, kiosk, arguments, step_tally)
+
+
+def compare_needs(kiosk, needs, run, tally):
     expected = [kiosk.verdict(*need) for need in needs]
     for need, verdict, reported in zip(needs, expected, reported_verdicts(run.stdout), strict=True):
-        assert reported == verdict, (arguments, need, verdict, reported)
+        assert reported == verdict, (run.args, need, verdict, reported)
         tally[f"{need[0]} fails {verdict}" if isinstance(verdict, list) else f"{need[0]} ok"] += 1
     for (kind, path, _), block in zip(needs, blocks(run.stdout)):
         # Sorting by folder alone leaves each folder's entries in the report's order.
         lost = sorted(kiosk.losses(kind, path), key=os.path.split)
-        assert sorted(reported_losses(block), key=os.path.dirname) == lost, (arguments, block, lost)
+        assert sorted(reported_losses(block), key=os.path.dirname) == lost, (run.args, block, lost)
         tally["lost"] += len(lost)
     assert run.returncode == any(isinstance(verdict, list) for verdict in expected), run
     hidden = [path.rstrip("/") for path in re.findall(r"^  (area\S+)", run.stdout, re.M)]
-    assert sorted(hidden) == sorted(kiosk.hidden), (arguments, hidden, kiosk.hidden)
+    assert sorted(hidden) == sorted(kiosk.hidden), (run.args, hidden, kiosk.hidden)
     tally["hidden"] += len(hidden)
     tally["left behind"] += run.stdout.count("a folder that's made on the way is kept")
 
@@ -258,19 +411,23 @@ except OSError as error:
 
 compare_limits()
 
-tally = Counter()
+tally, step_tally = Counter(), Counter()
 for seed in range(KIOSKS):
     os.mkdir(f"seed{seed}")
     os.chdir(f"seed{seed}")
     try:
-        compare(random.Random(seed), tally)
+        compare(random.Random(seed), tally, step_tally)
     except AssertionError as difference:
         sys.exit(f"seed {seed}: {difference}")
     os.chdir("..")
     shutil.rmtree(f"seed{seed}")
 
 # The kiosks have to be varied enough to mean something.
-print(sorted(tally.items()))
+print(sorted(tally.items()), sorted(step_tally.items()), sep="\n")
 assert tally["hidden"] > 100 and tally["can't attach"] > 5
 assert tally["lost"] > 100 and tally["left behind"] > 20
 assert all(tally[f"{kind} ok"] > 50 and tally[f"{kind} fails ['restart']"] > 0 for kind in ALLOWED)
+assert step_tally["wiped link"] > 50 and step_tally["made links"] > 100 and step_tally["lost"] > 100
+for action in ["folder", "file", "link", "copy"]:
+    assert step_tally[f"{action} ok"] > 50
+    assert all(step_tally[f"{action} fails {starts}"] > 0 for starts in [["first"], ["restart"], STARTS])
