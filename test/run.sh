@@ -33,6 +33,19 @@ grep -qF 'link /var/\xff (system) -> /data/odd' out
 grep -qF 'ends at /outside (system)' out
 list_staging | diff before -
 
+# Steps make nothing on this computer, wherever their links lead.
+cat > steps <<END
+link /tmp/out '$PWD/outside'
+copy /data/var /var
+folder '/data/$PWD/outside/new'
+file /tmp/out/new
+END
+code=0
+"$PROGRAM" --system system / --persistent data /data --scratch scratch /tmp --startup steps needs > out || code=$?
+[ "$code" = 1 ]
+grep -qxF 'FAIL  steps:4: file /tmp/out/new' out
+list_staging | diff before -
+
 # Only a need's own path is refused for a wildcard.
 mkdir -p 'root*/what?' 'area?'
 ln -s '/what?/*' 'root*/link'
