@@ -122,6 +122,11 @@ pub fn Kiosk.entry_at(self, place: [Text], start: Start) -> Entry? {
 
 // Returns the names that the running kiosk has in a folder, in the order of their bytes.
 pub fn Kiosk.names_in(self, folder: [Text], start: Start, skips_files: Bool = false) -> List<Text> {
+  // After a restart, a folder in scratch space is empty unless a step makes something in it.
+  claim if start == :restart and model.storage(self, folder) == :scratch {
+    result.is_empty() or @made.folders.has(folder)
+  }
+
   claim result.is_empty() or model.listings(self).has(folder)
 
   // It lists just what a lookup finds, including attachment points.
@@ -139,12 +144,30 @@ pub fn Kiosk.names_in(self, folder: [Text], start: Start, skips_files: Bool = fa
     names = names_of(staged, skips_files)
   }
 
+  prove every name: model.Name {
+    entry = model.staged(holder.area.tree, folder[holder.point.size..], name)
+    names.has(name)
+      == (not holder.area.is_wiped(start)
+        and entry is not none
+        and not (skips_files and entry == :file))
+  }
+
   // Staged names are in order already.
   made = @made.folders.get(folder) else return names
-  names.retain(name => not made.has(name))
-  (names + names_of(made, skips_files)).sorted_by(name => system.raw_name_bytes(name))
+  merged(names.filter(name => not made.has(name)), names_of(made, skips_files))
+}
+
+fn merged(staged: List<Text>, made: List<Text>) -> List<Text> {
+  claim every name: model.Name { result.has(name) == (staged.has(name) or made.has(name)) }
+
+  (staged + made).sorted_by(name => system.raw_name_bytes(name))
 }
 
 fn names_of(entries: Map<Text, Entry>, skips_files: Bool) -> List<Text> {
+  claim every name: model.Name {
+    entry = model.named(entries, name)
+    result.has(name) == (entry is not none and not (skips_files and entry == :file))
+  }
+
   entries.filter_map((name, entry) => if skips_files and entry == :file { none } else { copy name })
 }

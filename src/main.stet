@@ -65,6 +65,9 @@ fn read_area(storage: Storage, folder: cli.File) -> Area {
 data Survey { text: Text, has_passed: Bool }
 
 fn survey(options: [AreaOption], planned: [Step], stated: [Need]) -> Survey {
+  // No need is checked until all the steps have succeeded.
+  claim before check_needs(_, _) { startup.run(_, planned) returned _ }
+
   // Every folder is read first, so that one that can't be read always stops the survey.
   var areas = options.map(option => option.read_area())
   var kiosk = Kiosk(areas.remove(0))

@@ -1,7 +1,9 @@
-// What it means for a need to be met, in the model's terms.
+// What it means for a need to be met and for a step to run, in the model's terms.
 import ./kiosk { Kiosk, Start, Storage }
-import ./model { Name, Walk }
+import ./model { Name, Spot, Walk }
 import ./needs { Kind, Need }
+import ./steps { Step }
+import ./tree { Entry }
 
 pub spec fn is_met(kiosk: Kiosk, need: Need) -> Bool {
   is_met_at(kiosk, need, :first)
@@ -91,4 +93,69 @@ pub spec fn entry_suits(
 
 pub spec fn opened(kiosk: Kiosk, start: Start, folder: [Name], name: Name) -> Walk {
   model.finish(kiosk, start, false, Walk { place: folder, names: name.parts('/') })
+}
+
+// A step can run if its source can be copied, its path isn't blocked, and all that it wants is
+// there already or can be made.
+pub spec fn can_run(kiosk: Kiosk, step: Step, start: Start) -> Bool {
+  has_source(kiosk, step, start)
+    and step_landing(kiosk, step, start).end is not :blocked(_)
+    and every below: Spot { has_room(kiosk, step, start, below.place) }
+}
+
+pub spec fn has_source(kiosk: Kiosk, step: Step, start: Start) -> Bool {
+  :copy_of(source) = step.action else return true
+  walk = source_landing(kiosk, source, start)
+  walk.end == :found(:folder)
+    and model.storage(kiosk, walk.place) == :system
+    and every it in kiosk.attachments {
+      it.point == walk.place or not model.is_within(it.point, walk.place)
+    }
+}
+
+pub spec fn has_room(kiosk: Kiosk, step: Step, start: Start, below: [Name]) -> Bool {
+  entry = wanted(kiosk, step, start, below) else return true
+  walk = step_landing(kiosk, step, start)
+  if walk.made.has(walk.place + below) { return entry == :folder }
+  model.can_have(kiosk, start, walk.place + below, entry)
+}
+
+// All that a step asks for at a place, including the folders on its way.
+pub spec fn asked_for(kiosk: Kiosk, step: Step, start: Start, place: [Name]) -> Entry? {
+  walk = step_landing(kiosk, step, start)
+  if walk.made.has(place) { return :folder }
+  if not model.is_within(place, walk.place) { return none }
+
+  wanted(kiosk, step, start, place[walk.place.size..])
+}
+
+// What a step wants at these names below the end of its path.
+pub spec fn wanted(kiosk: Kiosk, step: Step, start: Start, below: [Name]) -> Entry? {
+  match step.action {
+    :file if below.size == 0 => :file
+    :link(target) if below.size == 0 => :link(target)
+    :copy_of(source) => inside(kiosk, source_landing(kiosk, source, start).place, below)
+    else => none
+  }
+}
+
+// What's found by going down from a read-only folder through folders alone, and never a link.
+pub spec fn inside(kiosk: Kiosk, top: [Name], below: [Name]) -> Entry? {
+  if below.size == 0 { return none }
+  if below.size > 1 and inside(kiosk, top, below[..below.size - 1]) != :folder { return none }
+
+  model.entry(kiosk, :restart, top + below)
+}
+
+pub spec fn step_landing(kiosk: Kiosk, step: Step, start: Start) -> Walk {
+  match step.action {
+    :folder | :copy_of(_) =>
+      model.landing_by(kiosk, start, step.path.trim_prefix("/") + "/", true, :lasting)
+    :file => model.landing_by(kiosk, start, step.path, true, :lasting)
+    :link(_) => model.landing_by(kiosk, start, step.path, true, :lasting_but_last)
+  }
+}
+
+pub spec fn source_landing(kiosk: Kiosk, source: [u8], start: Start) -> Walk {
+  model.landing_by(kiosk, start, source, false, :lasting)
 }

@@ -1,6 +1,10 @@
 // Runs the startup steps on the imagined kiosk, both at the first start and after a restart.
+part proofs/starts
+
 import ./kiosk { Kiosk, Start }
-import ./routes { Route }
+import ./meaning
+import ./model { Name, Spot, Walk }
+import ./routes { Following, Route }
 import ./steps { Step }
 import ./tree { Entry, Place }
 import ./verdicts { Fault, Finding }
@@ -8,53 +12,164 @@ import ./verdicts { Fault, Finding }
 // There's a finding for each start at which the step fails.
 pub data FailedStep { step: Step, findings: List<Finding> }
 
-// What a step needs at one start: the folders that its route makes, and then each of `items`.
-data Plan { route: Route, items: List<Item> }
-
-// `below` leads down to the entry from where the step's path ends.
-data Item { below: Place, entry: Entry }
+data Item { place: Place, entry: Entry }
 
 // Stops at the first step that fails at either start.
 pub fn run(edit kiosk: Kiosk, stated: [Step]) {
-  for step in stated { run_step(edit kiosk, step) }
+  claim terminates
+  claim if succeeds {
+    every step in stated { run_step(_, step) returned _ }
+  }
+
+  // What's staged stays as it is, so the same files are hidden.
+  claim identical(kiosk.attachments, (old kiosk).attachments)
+  claim every spot: Spot { is_unharmed(old kiosk, kiosk, spot.place) }
+
+  for step in stated {
+    invariant identical(kiosk.attachments, (old kiosk).attachments)
+    invariant every spot: Spot { is_unharmed(old kiosk, kiosk, spot.place) }
+
+    run_step(edit kiosk, step)
+  }
+}
+
+// If a place has changed at one start, it was free and isn't read-only, and every start now has the
+// same thing there.
+spec fn is_unharmed(before: Kiosk, after: Kiosk, place: [Name]) -> Bool {
+  every start: Start {
+    if model.entry(after, start, place) != model.entry(before, start, place) {
+      model.entry(before, start, place) is none
+        and model.storage(before, place) != :system
+        and model.entry(after, :first, place) == model.entry(after, :restart, place)
+    }
+  }
 }
 
 fn run_step(edit kiosk: Kiosk, step: Step) {
+  claim succeeds
+    == (meaning.can_run(old kiosk, step, :first) and meaning.can_run(old kiosk, step, :restart))
+  claim if fails { identical(kiosk, old kiosk) }
+  claim identical(kiosk.attachments, (old kiosk).attachments)
+  claim every spot: Spot { is_unharmed(old kiosk, kiosk, spot.place) }
+
+  // Each start gains just what the step asks for at that start.
+  claim if succeeds {
+    every start: Start {
+      every spot: Spot {
+        asked = meaning.asked_for(old kiosk, step, start, spot.place)
+        model.entry(kiosk, start, spot.place)
+          == (model.entry(old kiosk, start, spot.place) else asked)
+      }
+    }
+  }
+
   var findings = List<Finding>()
   _ = plan(kiosk, step, :first) catch finding { findings.push(finding) }
-  planned = plan(kiosk, step, :restart) catch finding {
+  items = plan(kiosk, step, :restart) catch finding {
     fail FailedStep { step, findings: findings + [finding] }
   }
 
   if not findings.is_empty() { fail FailedStep { step, findings } }
 
   // The first start needs the same things at the same places, but may have some of them staged.
-  for folder in planned.route.made { kiosk.make(folder, :folder, step.origin) }
-  for item in planned.items {
-    kiosk.make((copy planned.route.place) + item.below, item.entry, step.origin)
+  prove every spot: Spot { serves_both(kiosk, step, spot.place) } by {
+    step_asks_alike(kiosk, step, spot.place)
+  }
+
+  make_all(edit kiosk, items, step.origin)
+}
+
+fn make_all(edit kiosk: Kiosk, items: [Item], origin: Str) {
+  proved require every item in items {
+    model.can_have(kiosk, :first, item.place, item.entry)
+      and model.can_have(kiosk, :restart, item.place, item.entry)
+      and every other in items { other.place != item.place or other.entry == item.entry }
+  }
+
+  claim has_gained(old kiosk, kiosk, items)
+
+  for at, item in items {
+    invariant has_gained(old kiosk, kiosk, items[..at])
+
+    prove model.entry(kiosk, :first, Spot { place: item.place }.place)
+      == model.entry(kiosk, :first, item.place)
+    kiosk.make(item.place, item.entry, origin)
   }
 }
 
-fn plan(kiosk: Kiosk, step: Step, start: Start) -> Plan {
-  items = items_of(kiosk, step, start)
-  route = route_of(kiosk, step, start)
-  if route.end is :blocked(obstacle) { fail Finding { start, route, fault: :blocked(obstacle) } }
-
-  for item in items {
-    place = (copy route.place) + item.below
-    if fault_of(kiosk, start, route, place, item.entry) is some(fault) {
-      fail Finding { start, route: Route { ..route, place }, fault }
+// Returns all that a step needs at one start, whether or not it's there already.
+fn plan(kiosk: Kiosk, step: Step, start: Start) -> List<Item> {
+  claim succeeds == meaning.can_run(kiosk, step, start)
+  claim if succeeds {
+    every item in result {
+      meaning.asked_for(kiosk, step, start, item.place) == item.entry
     }
   }
 
-  Plan { route, items }
+  claim if succeeds {
+    every spot: Spot {
+      meaning.asked_for(kiosk, step, start, spot.place) is none or has_item_at(result, spot.place)
+    }
+  }
+
+  wanted = wanted_by(kiosk, step, start)
+  route = route_of(kiosk, step, start)
+  if route.end is :blocked(obstacle) { fail Finding { start, route, fault: :blocked(obstacle) } }
+
+  var items = route.made.map(folder => Item { place: folder, entry: :folder })
+  for at, item in wanted {
+    invariant every done in wanted[..at] {
+      meaning.has_room(kiosk, step, start, done.place)
+        and has_item_at(items, route.place + done.place)
+    }
+
+    invariant every folder in route.made { has_item_at(items, folder) }
+    invariant every it in items { meaning.asked_for(kiosk, step, start, it.place) == it.entry }
+
+    place = (copy route.place) + item.place
+    if fault_of(kiosk, start, route, place, item.entry) is some(fault) {
+      proof if meaning.can_run(kiosk, step, start) {
+        room_was_checked(kiosk, step, start, Spot { place: item.place })
+      }
+
+      fail Finding { start, route: Route { ..route, place }, fault }
+    }
+
+    prove place[route.place.size..] == item.place
+    items.push(Item { place, entry: item.entry })
+  }
+
+  prove every spot: Spot {
+    meaning.asked_for(kiosk, step, start, spot.place) is none or has_item_at(items, spot.place)
+  } by {
+    if model.is_within(spot.place, route.place) {
+      below = Spot { place: spot.place[route.place.size..] }
+      prove route.place + below.place == spot.place
+      prove meaning.wanted(kiosk, step, start, below.place) is none
+        or has_item_at(wanted, below.place)
+    }
+  }
+
+  items
 }
 
-fn items_of(kiosk: Kiosk, step: Step, start: Start) -> List<Item> {
+// Returns what a step wants, by its place below the end of the step's path.
+fn wanted_by(kiosk: Kiosk, step: Step, start: Start) -> List<Item> {
+  claim succeeds == meaning.has_source(kiosk, step, start)
+  claim if succeeds {
+    every item in result { meaning.wanted(kiosk, step, start, item.place) == item.entry }
+  }
+
+  claim if succeeds {
+    every below: Spot {
+      meaning.wanted(kiosk, step, start, below.place) is none or has_item_at(result, below.place)
+    }
+  }
+
   match step.action {
     :folder => []
-    :file => [Item { below: [], entry: :file }]
-    :link(target) => [Item { below: [], entry: :link(target) }]
+    :file => [Item { place: [], entry: :file }]
+    :link(target) => [Item { place: [], entry: :link(target) }]
     :copy_of(source) => {
       var items = List<Item>()
       add_contents(edit items, kiosk, folder_to_copy(kiosk, source, start), [])
@@ -86,15 +201,37 @@ fn is_wholly_read_only(kiosk: Kiosk, folder: Place) -> Bool {
 // Adds all that's in the folder at `above` under `top`, in name order, with each folder's contents
 // just after it. `top` is read-only, so it has the same at either start.
 fn add_contents(edit items: List<Item>, kiosk: Kiosk, top: Place, above: Place) {
-  for name in kiosk.names_in((copy top) + above, :restart) {
+  proved require above.is_empty()
+    or (meaning.inside(kiosk, top, above) == :folder and has_item_at(items, above))
+  proved require is_all_inside(kiosk, top, items)
+  claim is_all_inside(kiosk, top, items) and has_all_from(kiosk, top, items, above)
+  claim every item in old items { items.has(item) }
+  decreases model.listings(kiosk).count(folder => folder.size >= top.size + above.size)
+
+  names = kiosk.names_in((copy top) + above, :restart)
+  for at, name in names {
+    invariant is_all_inside(kiosk, top, items)
+    invariant every item in old items { items.has(item) }
+    invariant every done in names[..at] { has_all_from(kiosk, top, items, above + [done]) }
+
+    spec before = items
     below = (copy above) + [name]
     entry = kiosk.entry_at((copy top) + below, :restart) else panic("a listed name has an entry")
-    items.push(Item { below, entry })
+    items.push(Item { place: below, entry })
     if entry == :folder { add_contents(edit items, kiosk, top, below) }
+
+    proof if entry != :folder { leaf_is_complete(kiosk, top, items, below) }
+    prove every done in names[..at] { has_all_from(kiosk, top, items, above + [done]) } by {
+      more_is_complete(kiosk, top, before, items, above + [done])
+    }
   }
+
+  proof folder_is_complete(kiosk, top, items, above, names)
 }
 
 fn route_of(kiosk: Kiosk, step: Step, start: Start) -> Route {
+  claim model.agrees(result, meaning.step_landing(kiosk, step, start))
+
   match step.action {
     // A final slash has the last name made too. It takes the place of the first, which `follow`
     // doesn't need, so that it doesn't count toward the limit on a path's length.

@@ -190,7 +190,10 @@ fn losses_in(kiosk: Kiosk, folder: Place) -> List<Finding> {
 
   if kiosk.storage_at(folder) != :scratch { return [] }
   var findings = List<Finding>()
-  for name in kiosk.names_in(folder, :first) {
+  names = kiosk.names_in(folder, :first)
+  for at, name in names {
+    invariant findings.is_empty() == every done in names[..at] { not is_lost(kiosk, folder, done) }
+
     via = (copy folder) + [name]
     if kiosk.entry_at(via, :restart) is not none { continue }  // A step makes it again.
 

@@ -1,0 +1,216 @@
+// Why a step that can run at both starts asks for the same things at each, and why a copy
+// leaves nothing out.
+part of startup
+
+// A restart may have to make a folder that's staged for the first start.
+spec fn makes_alike(kiosk: Kiosk, first: [List<Name>], later: [List<Name>]) -> Bool {
+  (every folder in first {
+    later.has(folder) and model.entry(kiosk, :first, folder) is none
+  })
+    and every folder in later {
+      model.entry(kiosk, :restart, folder) is none
+        and model.storage(kiosk, folder) != :system
+        and (first.has(folder) or model.entry(kiosk, :first, folder) == :folder)
+    }
+}
+
+spec fn end_alike(kiosk: Kiosk, first: Walk, later: Walk) -> Bool {
+  first.end is :blocked(_)
+    or later.end is :blocked(_)
+    or (first.place == later.place and makes_alike(kiosk, first.made, later.made))
+}
+
+proof fn steps_alike(kiosk: Kiosk, makes_folders: Bool, first: Walk, later: Walk) {
+  require first.following != :every_link, first.end == :found(:folder), first.names.size > 0
+  require later == Walk { ..first, made: later.made }, makes_alike(kiosk, first.made, later.made)
+
+  spec next = model.step(kiosk, :first, makes_folders, first)
+  spec next_later = model.step(kiosk, :restart, makes_folders, later)
+  claim end_alike(kiosk, next, next_later)
+  claim if next.end is :blocked(_) { next.names.size == 0 }
+  claim if next_later.end is :blocked(_) { next_later.names.size == 0 }
+  claim if next.end is not :blocked(_) and next_later.end is not :blocked(_) {
+    (next.names.size == 0 and next_later.names.size == 0)
+      or (next.end == :found(:folder)
+        and next.following == first.following
+        and next_later == Walk { ..next, made: next_later.made })
+  }
+
+  spec place = first.place + [first.names[0]]
+  prove model.entry(kiosk, :restart, place) is none
+    or model.entry(kiosk, :restart, place) == model.entry(kiosk, :first, place)
+}
+
+proof fn walks_alike(kiosk: Kiosk, makes_folders: Bool, first: Walk, later: Walk) {
+  require first.following != :every_link, first.end == :found(:folder)
+  require later == Walk { ..first, made: later.made }, makes_alike(kiosk, first.made, later.made)
+  decreases (max(40 - first.link_count, 0), first.names.size)
+  claim end_alike(
+    kiosk,
+    model.finish(kiosk, :first, makes_folders, first),
+    model.finish(kiosk, :restart, makes_folders, later),
+  )
+
+  if first.names.size > 0 {
+    steps_alike(kiosk, makes_folders, first, later)
+    next = model.step(kiosk, :first, makes_folders, first)
+    next_later = model.step(kiosk, :restart, makes_folders, later)
+    if next.names.size > 0 and next_later.names.size > 0 {
+      walks_alike(kiosk, makes_folders, next, next_later)
+    }
+  }
+}
+
+proof fn paths_land_alike(kiosk: Kiosk, path: [u8], makes_folders: Bool, following: Following) {
+  require following != :every_link
+  claim end_alike(
+    kiosk,
+    model.landing_by(kiosk, :first, path, makes_folders, following),
+    model.landing_by(kiosk, :restart, path, makes_folders, following),
+  )
+
+  spec walk = Walk { place: [], names: path.parts('/'), following }
+  walks_alike(kiosk, makes_folders, walk, walk)
+}
+
+proof fn step_lands_alike(kiosk: Kiosk, step: Step) {
+  claim end_alike(
+    kiosk,
+    meaning.step_landing(kiosk, step, :first),
+    meaning.step_landing(kiosk, step, :restart),
+  )
+
+  paths_land_alike(kiosk, step.path.trim_prefix("/") + "/", true, :lasting)
+  paths_land_alike(kiosk, step.path, true, :lasting)
+  paths_land_alike(kiosk, step.path, true, :lasting_but_last)
+}
+
+proof fn step_wants_alike(kiosk: Kiosk, step: Step, below: [Name]) {
+  require meaning.has_source(kiosk, step, :first), meaning.has_source(kiosk, step, :restart)
+  claim meaning.wanted(kiosk, step, :first, below) == meaning.wanted(kiosk, step, :restart, below)
+
+  if step.action is :copy_of(source) { paths_land_alike(kiosk, source, false, :lasting) }
+}
+
+proof fn room_was_checked(kiosk: Kiosk, step: Step, start: Start, below: Spot) {
+  require meaning.can_run(kiosk, step, start)
+  claim meaning.has_room(kiosk, step, start, below.place)
+}
+
+// Making what a restart asks for does at the first start just what that start asks for.
+spec fn serves_both(kiosk: Kiosk, step: Step, place: [Name]) -> Bool {
+  asked = meaning.asked_for(kiosk, step, :restart, place)
+  (if asked is some(entry) {
+    model.can_have(kiosk, :first, place, entry) and model.can_have(kiosk, :restart, place, entry)
+  })
+    and (model.entry(kiosk, :first, place) is not none
+      or meaning.asked_for(kiosk, step, :first, place) == asked)
+}
+
+proof fn step_asks_alike(kiosk: Kiosk, step: Step, place: [Name]) {
+  require meaning.can_run(kiosk, step, :first), meaning.can_run(kiosk, step, :restart)
+  claim serves_both(kiosk, step, place)
+
+  step_lands_alike(kiosk, step)
+  spec top = meaning.step_landing(kiosk, step, :restart).place
+  if model.is_within(place, top) {
+    below = place[top.size..]
+    prove top + below == place
+    step_wants_alike(kiosk, step, below)
+    room_was_checked(kiosk, step, :first, Spot { place: below })
+    room_was_checked(kiosk, step, :restart, Spot { place: below })
+  }
+}
+
+spec fn has_gained(before: Kiosk, after: Kiosk, items: [Item]) -> Bool {
+  identical(after.attachments, before.attachments) and every start: Start {
+    (every item in items { model.entry(after, start, item.place) == item.entry })
+      and every spot: Spot {
+        model.entry(after, start, spot.place) == model.entry(before, start, spot.place)
+          or has_item_at(items, spot.place)
+      }
+  }
+}
+
+spec fn has_item_at(items: [Item], place: [Name]) -> Bool {
+  any item in items { item.place == place }
+}
+
+spec fn is_all_inside(kiosk: Kiosk, top: [Name], items: [Item]) -> Bool {
+  every item in items { meaning.inside(kiosk, top, item.place) == item.entry }
+}
+
+// The way down to an entry is all folders.
+proof fn inside_has_folders_above(kiosk: Kiosk, top: [Name], below: [Name], depth: Int) {
+  require meaning.inside(kiosk, top, below) is not none, 0 < depth <= below.size
+  decreases below.size
+  claim model.entry(kiosk, :restart, top + below[..depth]) is not none
+  claim depth == below.size or model.entry(kiosk, :restart, top + below[..depth]) == :folder
+
+  if depth < below.size {
+    inside_has_folders_above(kiosk, top, below[..below.size - 1], depth)
+  }
+}
+
+// The items have the entry at `above`, and all that's inside it.
+spec fn has_all_from(kiosk: Kiosk, top: [Name], items: [Item], above: [Name]) -> Bool {
+  opaque
+  every below: Spot {
+    if model.is_within(below.place, above) and meaning.inside(kiosk, top, below.place) is not none {
+      has_item_at(items, below.place)
+    }
+  }
+}
+
+proof fn more_is_complete(kiosk: Kiosk, top: [Name], items: [Item], more: [Item], above: [Name]) {
+  require has_all_from(kiosk, top, items, above), every item in items { more.has(item) }
+  claim has_all_from(kiosk, top, more, above)
+}
+
+proof fn leaf_is_complete(kiosk: Kiosk, top: [Name], items: [Item], leaf: [Name]) {
+  require leaf.size > 0,
+    has_item_at(items, leaf),
+    model.entry(kiosk, :restart, top + leaf) != :folder
+  claim has_all_from(kiosk, top, items, leaf)
+
+  prove every below: Spot {
+    if model.is_within(below.place, leaf) and meaning.inside(kiosk, top, below.place) is not none {
+      below.place == leaf
+    }
+  } by {
+    inside_has_folders_above(kiosk, top, below.place, leaf.size)
+  }
+}
+
+proof fn folder_is_complete(
+  kiosk: Kiosk,
+  top: [Name],
+  items: [Item],
+  above: [Name],
+  names: [Text],
+) {
+  require above.size == 0 or has_item_at(items, above)
+  require every name in names { has_all_from(kiosk, top, items, above + [name]) }
+  require every name: Name {
+    names.has(name) or model.entry(kiosk, :restart, (top + above) + [name]) is none
+  }
+
+  claim has_all_from(kiosk, top, items, above)
+
+  prove every below: Spot {
+    if model.is_within(below.place, above) and meaning.inside(kiosk, top, below.place) is not none {
+      has_item_at(items, below.place)
+    }
+  } by {
+    if below.place.size > above.size {
+      name = below.place[above.size]
+      inside_has_folders_above(kiosk, top, below.place, above.size + 1)
+      prove below.place[..above.size + 1] == above + [name]
+      prove top + below.place[..above.size + 1] == (top + above) + [name]
+      model.listed_is_entry(kiosk, :restart, top + above, name)
+      prove name.size <= 1 << 48
+      prove names.has(name)
+      prove has_all_from(kiosk, top, items, above + [name])
+    }
+  }
+}
