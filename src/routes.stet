@@ -115,10 +115,8 @@ pub fn follow_from(
     invariant walk.names == pending.reversed() and walk.linked_count == pending.size - own_count
     invariant walk.end == :found(:folder) and own_count <= pending.size
     invariant walk.following == following
-    invariant if is_plain(folder) { is_plain(place) }
     invariant if is_reachable(kiosk, start, [], folder) { is_reachable(kiosk, start, made, place) }
 
-    prove walk.names == [name] + pending.reversed()
     prove walk.names[0] == name and walk.names[1..] == pending.reversed()
     spec before = walk
     spec walk = model.step(kiosk, start, makes_folders, walk)

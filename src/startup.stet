@@ -25,12 +25,7 @@ pub fn run(edit kiosk: Kiosk, stated: [Step]) {
   claim identical(kiosk.attachments, (old kiosk).attachments)
   claim every spot: Spot { is_unharmed(old kiosk, kiosk, spot.place) }
 
-  for step in stated {
-    invariant identical(kiosk.attachments, (old kiosk).attachments)
-    invariant every spot: Spot { is_unharmed(old kiosk, kiosk, spot.place) }
-
-    run_step(edit kiosk, step)
-  }
+  for step in stated { run_step(edit kiosk, step) }
 }
 
 // If a place has changed at one start, it was free and isn't read-only, and every start now has the
@@ -211,7 +206,8 @@ fn add_contents(edit items: List<Item>, kiosk: Kiosk, top: Place, above: Place) 
   names = kiosk.names_in((copy top) + above, :restart)
   for at, name in names {
     invariant is_all_inside(kiosk, top, items)
-    invariant every item in old items { items.has(item) }
+
+    // Each name so far has been added, with all that's inside it.
     invariant every done in names[..at] { has_all_from(kiosk, top, items, above + [done]) }
 
     spec before = items

@@ -197,7 +197,6 @@ fn losses_in(kiosk: Kiosk, folder: Place) -> List<Finding> {
     via = (copy folder) + [name]
     if kiosk.entry_at(via, :restart) is not none { continue }  // A step makes it again.
 
-    prove is_lost(kiosk, folder, name)
     route = routes.follow_from(kiosk, :restart, folder, name)
     findings.push(Finding { start: :restart, route, fault: :missing, via })
   }

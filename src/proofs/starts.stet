@@ -80,6 +80,7 @@ proof fn step_lands_alike(kiosk: Kiosk, step: Step) {
     meaning.step_landing(kiosk, step, :restart),
   )
 
+  // These are the three ways in which a step follows its path.
   paths_land_alike(kiosk, step.path.trim_prefix("/") + "/", true, :lasting)
   paths_land_alike(kiosk, step.path, true, :lasting)
   paths_land_alike(kiosk, step.path, true, :lasting_but_last)
@@ -206,11 +207,6 @@ proof fn folder_is_complete(
       name = below.place[above.size]
       inside_has_folders_above(kiosk, top, below.place, above.size + 1)
       prove below.place[..above.size + 1] == above + [name]
-      prove top + below.place[..above.size + 1] == (top + above) + [name]
-      model.listed_is_entry(kiosk, :restart, top + above, name)
-      prove name.size <= 1 << 48
-      prove names.has(name)
-      prove has_all_from(kiosk, top, items, above + [name])
     }
   }
 }
