@@ -44,9 +44,9 @@ Hidden beneath /data:
 4 needs, 2 failed, 1 hidden entry
 ```
 
-It exits with 0 if every need is met, with 1 if one isn't or an area can't be attached, and with 2
-if the command line or a need is malformed, the file has no needs, or something can't be read or
-printed. To list only the hidden files, give one need.
+It exits with 0 if every need is met, with 1 if one isn't, an area can't be attached or a startup
+step fails, and with 2 if the command line, a need or a step is malformed, the file has no needs, or
+something can't be read or printed. To list only the hidden files, give one need.
 
 ## Areas
 
@@ -76,8 +76,9 @@ Each line has a need and an absolute path. Words are quoted as in a shell, and `
   in there that leads to the wrong storage fails it.
 - For `read`, all that's inside the folder at the first start also has to be there after a restart,
   at any depth, and through links and attachment points. So `read /tmp/` fails if anything is staged
-  in that scratch space. Each lost entry is named, in name order within its folder, and a lost folder
-  is named without its contents. The other needs may lose their staged files.
+  in that scratch space that no startup step makes again. Each lost entry is named, in name order
+  within its folder, and a lost folder is named without its contents. The other needs may lose their
+  staged files.
 - `erase` also fails at any start at which its `mkdir` makes a folder in persistent storage, as in
   `erase /data/ABC123/../../tmp/scan mkdir`. Passing through a folder that's already there is fine.
 - A write to a device, a named pipe or a socket fails.
@@ -87,18 +88,43 @@ Each line has a need and an absolute path. Words are quoted as in a shell, and `
 
 Owners and permissions aren't checked. NOTES.md has the other assumptions.
 
+## Startup steps
+
+`--startup FILE`, given once at most, says what the kiosk makes at each start. The steps run in order
+after the areas are attached, and the needs are judged on the kiosk as they leave it. Nothing is
+really made. Each line is a step, quoted and commented as a need is.
+
+| Step | Makes |
+|-|-|
+| `folder PATH` | a folder, as `mkdir -p` does |
+| `file PATH` | a file, following a link in the last name as a write does |
+| `link PATH TARGET` | a link, without following the last name. TARGET may be relative, and needn't exist |
+| `copy PATH SOURCE` | the folder PATH, and in it each entry of SOURCE, at any depth and in name order. Links are copied as written, and no link inside either folder is followed |
+
+PATH and SOURCE are written as a need's path is, but a `file` or `link` PATH can't end in `/`. Every
+step makes its path's missing folders, and leaves alone what's already there if it's what the step
+would make. A step fails if, at either start:
+- SOURCE isn't a folder that's wholly in one read-only area. That's checked before PATH.
+- Its path is blocked, or it would make something in a read-only area.
+- Something else is in the place of a file, a link or a copied entry.
+- It would follow a link that's staged in scratch space and that no earlier step makes again.
+
+Only the first step that fails is reported, and then no needs are checked. A route shows which step
+made a link, as in `link /run/scans (scratch, made by steps:2) -> /data/spool`.
+
 ## What's proved, and what's tested
 
 The proofs are against a model of path resolution (src/model.stet) and a definition of when a need
-is met (src/meaning.stet), which call none of the program's code. Except under "Wildcards", they
-start from the staged names and the needs as they've been read into memory.
+is met and what a step does (src/meaning.stet), which call none of the program's code. Except under
+"Wildcards", they start from the staged names, the steps and the needs as they've been read into
+memory.
 
-Proved, for every kiosk, path and need:
+Proved, for every kiosk, path, step and need:
 - **Routes.** A path ends where the model says, at the start that was asked for. So an absolute link
   starts again from the kiosk's root, any other link from its own folder, and the root is its own
   parent. Following a path always ends, after at most 40 links, and follows only links that the
   kiosk has at that start.
-- **`mkdir`** makes a folder only if the need says so, and never in a read-only area or over
+- **`mkdir`** makes a folder only for a step or if the need says so, and never in a read-only area or over
   something that's there.
 - **Verdicts.** A need passes if it's met as "Needs" above says, and only then. So an `erase` path
   that lands in persistent storage, or makes a folder there on the way, never passes. A `survive`
@@ -108,13 +134,21 @@ Proved, for every kiosk, path and need:
   fails or lands in the right storage, whatever links it meets. If a folder passes `read`, every
   path that opens something by going down from it at the first start opens the same thing after a
   restart. Neither covers a path that has `..` in it, or that makes further folders as it goes.
-- **Restarts.** Nothing that's staged in scratch space affects where a path leads after a restart.
-  Nor does it affect whether the need is met then, except that it can fail `read` of a folder.
+- **Steps.** A step succeeds just when "Startup steps" above says that it does at both starts, and
+  each start then gains what the step asks for and nothing else. The steps never change or replace
+  what's there, and make nothing in a read-only area. All that they make is there at every start, at
+  the same place. Running them always ends, and no need is checked unless they've all succeeded.
+- **What steps make** counts in all of these rules, like what's staged. So an `erase` path never
+  passes if a link that a step made or copied takes it to persistent storage.
+- **Restarts.** Given what the steps make, nothing that's staged in scratch space affects where a path
+  leads after a restart. Nor does it affect whether the need is met then, except that it can fail
+  `read` of a folder.
 - **Attaching.** An area is attached just when its point leads to a folder after a restart and
   covers no earlier area. It's attached at that folder, and the point leads there at the first start
   too.
 - **Hidden files.** The list has every entry that's staged beneath a later attachment point, and
-  nothing else. Looking up a place there finds only what the covering area has.
+  nothing else. Looking up a place there finds only what the covering area has or a step made. The
+  steps change nothing that's staged.
 - **Wildcards.** No need that's read from the file has `*` or `?` in its path. That such a line is
   refused, and not skipped, is only tested.
 - **The outcome.** The report's text for a need starts with `ok` if it passed, and with `FAIL` if
@@ -126,14 +160,18 @@ they change no file. At run time, the program can only read what its command lin
 
 Only tested:
 - That the model is what Linux does. test/kernel.py makes the writes for real in 500 random kiosks,
-  and compares the verdicts, landing places, lost entries and hidden files with the kernel's. It also
-  tries both sides of the limits on links, names and paths. It's skipped on a kernel older than 5.6.
-- Reading the staged folders, the needs and the command line, and attaching each option's folder in
-  order as the right kind of area.
+  before and after it runs random steps in them. It compares the steps that fail, and the verdicts,
+  landing places, lost entries and hidden files, with the kernel's. It also tries both sides of the
+  limits on links, names and paths. It's skipped on a kernel older than 5.6.
+- Reading the staged folders, the steps, the needs and the command line, attaching each option's
+  folder in order as the right kind of area, and then running the file's steps in order on the kiosk
+  whose needs are checked.
 - That the report prints every need and every hidden entry, and that the program does exit with 0
   when every need is met.
-- Which fault and which start a failure is reported with, the order of a route's links, which lost
-  entries are named and in what order, that no hidden entry is listed twice, the rest of the report's
-  wording, and the other rules on exit codes.
+- Which fault and which start a failure is reported with, the order of a route's links, which step
+  a link is shown with, which of a copy's entries is reported, which lost entries are named and in
+  what order, that no hidden entry is listed twice, the rest of the report's wording, and the other
+  rules on exit codes.
 
 The staged names are held in memory. A million files with a need for each took 3 s and 500 MB.
+Copying a million files in a step took about the same.
