@@ -1,8 +1,11 @@
 # Notes
 
 ## Open questions
-- Should a `link` step fail if its TARGET has more than 4,095 bytes? Linux can't make such a link, but
-  the ticket gives no such failure, so today the step succeeds.
+- May `survive` pass by way of the null device? The ticket on /dev/null says that a path which ends
+  there meets its need, and that a link to it never fails a folder's need. But what's written there
+  can't be found again, so rule 3 is kept: `survive` fails for such a path, and for a folder that has
+  such a link. If a silenced log shouldn't fail its folder, a need would have to say that it's
+  meant, since it looks just like receipts that are linked there by mistake.
 
 ## Rules that must always hold
 1. A path leads where it would on the running kiosk. Absolute links and parent steps stay inside the
@@ -22,14 +25,27 @@
     read-only area or on the build computer.
 11. If the steps succeed, all that they make is there at every start, at the same place.
 12. Passenger data never passes if a link that a step made or copied takes it to persistent storage.
+13. Only /dev/null can be the null device. A write to any other device, pipe or socket fails, even
+    one that's named null or was copied from it.
+14. The null device doesn't change the answer for a need whose path and folder never reach /dev/null.
 
 ## Other rules
 - Owners and modes are ignored, so a write fails only for where its path leads.
 - The kiosk makes no missing attachment point. Each has to be a folder that's there after a restart,
   so no area can be attached inside scratch space.
 - The application makes folders only where a need says `mkdir`.
-- /dev, /proc, /sys and /run aren't special, and have only what's staged, attached or made there. So
-  if the root is persistent, `survive /run/state` passes unless scratch space is attached at /run.
+- Apart from the null device, /dev, /proc, /sys and /run have only what's staged, attached or made
+  there. So if the root is persistent, `survive /run/state` passes unless scratch space is attached
+  at /run.
+- Whether there's a null device is settled after the last area is attached and before the first step.
+  So a /dev that only a step makes has none, and nor does the route of an area that can't be attached.
+- The null device isn't storage, so `erase` may end there even if /dev is in a persistent area.
+- The null device itself fails no folder that it's in, even for `survive`, since no write has been
+  turned aside to it.
+- Rules 7 and 9 hold on the way to the null device too. A link to it that a restart wipes fails `read`
+  of its folder, and `erase` fails if its `mkdir` leaves a folder in persistent storage.
+- A `copy` of /dev makes an ordinary device named null, which counts for the needs of the folder that
+  it's copied to. Rule 14 takes what the steps make as given.
 - Hidden files are listed, but don't change the exit code.
 - A file of needs that's malformed or has no needs is refused before any staged folder is read. So
   is a file of steps that's malformed or can't be read, but a mistake in the needs comes first.
@@ -46,7 +62,8 @@
   or its path has no final `/`, nothing inside it is named. Name order is that of the names' bytes.
 - A folder that an `erase` need leaves in persistent storage is given as the reason only if nothing
   else fails the need at either start.
-- A name can have 255 bytes and a path 4,095, as on Linux.
+- A name can have 255 bytes and a path 4,095, as on Linux. A `link` line whose TARGET has more than
+  4,095 bytes, once its quotes are removed, is malformed.
 - A line of needs or steps ends with LF or CR LF. It's refused if more words follow a lone CR in a
   comment. A comment may have a zero byte.
 - A byte that isn't UTF-8 is written in a need or a step as itself, and `$'\xff'` is refused. The
