@@ -101,9 +101,9 @@ really made. Each line is a step, quoted and commented as a need is.
 | `link PATH TARGET` | a link, without following the last name. TARGET may be relative, and needn't exist |
 | `copy PATH SOURCE` | the folder PATH, and in it each entry of SOURCE, at any depth and in name order. Links are copied as written, and no link inside either folder is followed |
 
-PATH and SOURCE are written as a need's path is, but a `file` or `link` PATH can't end in `/`. Every
-step makes its path's missing folders, and leaves alone what's already there if it's what the step
-would make. A step fails if, at either start:
+PATH and SOURCE are written as a need's path is, but a `file` or `link` PATH can't end in `/`.
+TARGET can have 4,095 bytes at most. Every step makes its path's missing folders, and leaves alone
+what's already there if it's what the step would make. A step fails if, at either start:
 - SOURCE isn't a folder that's wholly in one read-only area. That's checked before PATH.
 - Its path is blocked, or it would make something in a read-only area.
 - Something else is in the place of a file, a link or a copied entry.

@@ -18,6 +18,7 @@ pub table Mistake | description: Str {
   not_copy_words  | "expected a path and a source after copy"
   step_wildcard   | "a path can't have a wildcard (* or ?)"
   empty_target    | "a link's target can't be empty"
+  long_target     | "a link's target can't have more than 4,095 bytes"
   final_slash     | "the path of a file or a link can't end in /"
 }
 

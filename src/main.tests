@@ -460,3 +460,23 @@ test "a folder in persistent storage can't be copied" with scenarios {
       == failed_start(report)
   })
 }
+
+fn with_empty_dev(scene: fn()) {
+  paths = [
+    "system/dev/.keep",
+    "system/data/.keep",
+    "system/run/.keep",
+    "data/spool/old.log",
+    "run/.keep",
+  ]
+
+  with_files(paths, scene)
+}
+
+test "a link whose target is too long for Linux is refused" with scenarios {
+  with_empty_dev(() => {
+    contents = "link /run/longest {"/a".repeat(2047)}b\nlink /run/too-long {"/a".repeat(2048)}\n"
+    expect run_startup(contents, "write /run/kiosk.log\n")
+      == refusal("steps:2: a link's target can't have more than 4,095 bytes")
+  })
+}

@@ -7,7 +7,7 @@ import ./tree { Entry, Place }
 // These are Linux's own limits: MAXSYMLINKS, NAME_MAX, and PATH_MAX less its closing zero.
 pub const max_links = 40
 const max_name_bytes = 255
-const max_path_bytes = 4095
+pub const max_path_bytes = 4095
 
 pub data Hop { link: Place, target: Text }
 
@@ -202,4 +202,4 @@ fn names_last_first(path: Str) -> List<Text> {
 }
 
 // A byte that isn't UTF-8 takes four in a name's text, but only one on the disk.
-fn byte_count(text: Str) -> Size { system.raw_name_bytes(text).size }
+pub fn byte_count(text: Str) -> Size { system.raw_name_bytes(text).size }

@@ -1,6 +1,7 @@
 // The file of startup steps, which has a line for each thing that the kiosk makes at each start, as
 // in `folder /run/lock`.
 import ./lines { BadLine, Mistake }
+import ./routes
 
 pub type Action = folder | file | link(target: Text) | copy_of(source: Text)
 
@@ -46,6 +47,7 @@ fn parse_line(origin: Str, line: Str) -> Step? {
 fn target_from(word: Str) -> Text {
   if word.is_empty() { fail Mistake.empty_target }
   if word.has(0) { fail Mistake.zero_byte }
+  if routes.byte_count(word) > routes.max_path_bytes { fail Mistake.long_target }
 
   lines.respelled(word)
 }

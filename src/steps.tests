@@ -48,3 +48,11 @@ test "a target is spelled as a staged one with its bytes would be" {
   expect parse("steps", concat([`link /a \`, [0xc3], `\`, [0xa9, 0xff]]))[0].action
     == :link("é" + system.decode_file_name([0xff]))
 }
+
+test "a target can have 4,095 bytes, counted as they are on the disk" {
+  (written, size) = each(("a", 1), (`\a`, 1), ("é", 2), (system.decode_file_name([0xff]), 1))
+  longest =
+    system.raw_name_bytes("link /a " + written.repeat(2000) + "/".repeat(4095 - 2000 * size))
+  expect parse("steps", longest).size == 1
+  expect parse("steps", concat([longest, "a"])) fails BadLine { number: 1, mistake: :long_target }
+}
