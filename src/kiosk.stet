@@ -21,13 +21,17 @@ fn Area.entry_at(self, below: [Text], start: Start) -> Entry? {
   if @is_wiped(start) { none } else { @tree.entry_at(below) }
 }
 
+const dev: Place = ["dev"]
+const dev_null: Place = ["dev", "null"]
+
 // The attachments are in the order in which they're made. `made` has what the startup steps make,
-// by its place in the kiosk, and is the same for every start. It's kept apart from what's staged,
-// since a restart doesn't wipe it and no area hides it. `link_origins` names the step that made
-// each link, and is only for reports.
+// and any null device, by its place in the kiosk, and is the same for every start. It's kept apart
+// from what's staged, since a restart doesn't wipe it and no area hides it. `link_origins` names
+// the step that made each link, and is only for reports.
 pub type Kiosk {
   pub readonly attachments: List<Attachment>,
   pub readonly made: Tree = Tree {},
+  pub readonly has_null_device: Bool = false,
   link_origins: Map<Place, Text> = Map(),
 }
   claim @attachments.size > 0 and @attachments[0].point.is_empty()
@@ -46,6 +50,18 @@ pub fn Kiosk.attach(edit self, take point: Place, take area: Area) {
 
   @attachments.push(Attachment { point, area })
 }
+
+// Linux provides this device once the areas are attached, even in a read-only one. It's an entry
+// like any other device's, so a copy of it is just a device.
+pub fn Kiosk.provide_null_device(edit self) {
+  if @entry_at(dev, :restart) != :folder { return }
+  if @entry_at(dev_null, :first) is not none | some(:special) { return }
+
+  @made.add(dev, "null", :special)
+  @has_null_device = true
+}
+
+pub fn Kiosk.is_null_device(self, place: [Text]) -> Bool { @has_null_device and place == dev_null }
 
 // Makes an entry at every start that lacks it.
 pub fn Kiosk.make(edit self, place: [Text], entry: Entry, origin: Str) {

@@ -77,6 +77,7 @@ fn survey(options: [AreaOption], planned: [Step], stated: [Need]) -> Survey {
     }
   }
 
+  kiosk.provide_null_device()
   startup.run(edit kiosk, planned) catch failure {
     return Survey { text: report.of_failed_step(kiosk, failure), has_passed: false }
   }

@@ -480,3 +480,81 @@ test "a link whose target is too long for Linux is refused" with scenarios {
       == refusal("steps:2: a link's target can't have more than 4,095 bytes")
   })
 }
+
+test "a step can't make a file in the place of the null device" with scenarios {
+  with_empty_dev(() => {
+    report = """
+      FAIL  steps:2: file /run/kiosk.log
+            at every start: something else is already here
+              link /run/kiosk.log (scratch, made by steps:1) -> /dev/null
+              ends at /dev/null (null device)
+      """
+    contents = "link /run/kiosk.log /dev/null\nfile /run/kiosk.log\n"
+    expect run_startup(contents, "write /run/kiosk.log\n") == failed_start(report)
+  })
+}
+
+test "the null device isn't a folder, and a file beneath /dev is still hidden" with scenarios {
+  with_files(["system/dev/null", "dev/.keep"], () => {
+    stdout = """
+      ok    read /dev/null -> /dev/null (null device)
+      FAIL  write /dev/null/
+            at every start: this isn't a folder
+              ends at /dev/null (null device)
+      FAIL  erase /dev/null/cache/page
+            at every start: this isn't a folder
+              ends at /dev/null (null device)
+
+      Hidden beneath /dev:
+        system/dev/null
+
+      3 needs, 2 failed, 1 hidden entry
+
+      """
+    stated = "read /dev/null\nwrite /dev/null/\nerase /dev/null/cache/page mkdir\n"
+    expect run_survey(stated, "--system system / --scratch dev /dev")
+      == CommandResult { exit_code: 1, stdout }
+  })
+}
+
+test "a file that's staged at /dev/null stays a file" with scenarios {
+  with_files(["system/dev/null"], () => {
+    stdout = """
+      FAIL  write /dev/null
+            at every start: the write fails, because the area is read-only
+              ends at /dev/null (system)
+      ok    read /dev/null -> /dev/null (system)
+
+      2 needs, 1 failed, 0 hidden entries
+
+      """
+    expect run_survey("write /dev/null\nread /dev/null\n", "--system system /")
+      == CommandResult { exit_code: 1, stdout }
+  })
+}
+
+test "a kiosk with no /dev has no null device" with scenarios {
+  with_files(["system/opt/dev/.keep"], () => {
+    stdout = """
+      FAIL  write /dev/null
+            at every start: this folder isn't there
+              ends at /dev (system)
+      FAIL  read /opt/dev/null
+            at every start: there's nothing to read
+              ends at /opt/dev/null (system)
+
+      2 needs, 2 failed, 0 hidden entries
+
+      """
+    expect run_survey("write /dev/null\nread /opt/dev/null\n", "--system system /")
+      == CommandResult { exit_code: 1, stdout }
+  })
+}
+
+test "a /dev that only a step makes has no null device" with scenarios {
+  with_profile(() => {
+    write_file("steps", "folder /dev")
+    result = run_survey("read /dev/null", "--persistent system / --startup steps")
+    expect result.exit_code == 1 and result.stdout.contains("ends at /dev/null (persistent)")
+  })
+}

@@ -133,7 +133,8 @@ pub fn summary(need_count: Int, failed_count: Int, hidden_count: Int) -> Text {
 }
 
 fn located(kiosk: Kiosk, place: [Text]) -> Text {
-  "{shown(path_of(place))} ({kiosk.storage_at(place).name})"
+  about = if kiosk.is_null_device(place) { "null device" } else { kiosk.storage_at(place).name }
+  "{shown(path_of(place))} ({about})"
 }
 
 // A staged name may hold any bytes. Escapes those that could forge a line or steer a terminal.

@@ -38,3 +38,18 @@ pub fn sample(system: [Str] = [], data: [Str] = [], scratch: [Str] = []) -> Kios
   kiosk.attach(place("/tmp"), area(:scratch, scratch))
   kiosk
 }
+
+// The same, with an empty /dev in the system, and so with the null device.
+pub fn with_null_device(system: [Str] = [], data: [Str] = [], scratch: [Str] = []) -> Kiosk {
+  var kiosk = sample(system.list() + ["dev/"], data, scratch)
+  kiosk.provide_null_device()
+  kiosk
+}
+
+// A system at /, and an area at /dev with these items.
+pub fn with_dev(storage: Storage, items: [Str] = []) -> Kiosk {
+  var kiosk = Kiosk(area(:system, ["dev/"]))
+  kiosk.attach(place("/dev"), area(storage, items))
+  kiosk.provide_null_device()
+  kiosk
+}

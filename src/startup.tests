@@ -1,4 +1,4 @@
-import ./samples { area, place, sample }
+import ./samples { area, place, sample, with_dev, with_null_device }
 import ./tree { path_of }
 
 fn started(take kiosk: Kiosk, contents: Str) -> Kiosk {
@@ -128,4 +128,21 @@ test "a source isn't reached through what's only staged in scratch space" {
   expect failures(kiosk, "copy /data /tmp/link")
     == [(:first, :blocked(:wiped_link), "/tmp/link"), (:restart, :uncopyable, "/tmp/link")]
   expect failures(kiosk, "copy /tmp /usr\ncopy /data /tmp/link") == []
+}
+
+test "to a step, the null device is a device like any other" {
+  kiosk = with_dev(each(:system, :persistent, :scratch))
+  expect failures(kiosk, each("file /dev/null", "link /dev/null a"))
+    == at_every_start(:occupied, "/dev/null")
+  expect failures(kiosk, each("folder /dev/null", "file /dev/null/a"))
+    == at_every_start(:blocked(:not_folder), "/dev/null")
+}
+
+test "copy copies the null device as a device, and leaves it alone in the place of another" {
+  kiosk = with_null_device(system: ["usr/null|", "opt/null"])
+  copied = started(kiosk, "copy /tmp/dev /dev\ncopy /dev /usr")
+  expect copied.entry_at(place("/tmp/dev/null"), each(Start.all)) == :special
+  expect copied.is_null_device(place("/dev/null"))
+    and not copied.is_null_device(place("/tmp/dev/null"))
+  expect failures(kiosk, "copy /dev /opt") == at_every_start(:occupied, "/dev/null")
 }
