@@ -558,3 +558,95 @@ test "a /dev that only a step makes has no null device" with scenarios {
     expect result.exit_code == 1 and result.stdout.contains("ends at /dev/null (persistent)")
   })
 }
+
+test "a path that ends at the null device meets its need" with scenarios {
+  with_files(["system/dev/.keep"], () => {
+    stdout = """
+      ok    write /dev/null -> /dev/null (null device)
+      ok    erase /dev/../dev/null -> /dev/null (null device)
+      ok    read /dev/null -> /dev/null (null device)
+      ok    read /dev/ -> /dev (system)
+
+      4 needs, 0 failed, 0 hidden entries
+
+      """
+    stated = "write /dev/null\nerase /dev/../dev/null mkdir\nread /dev/null\nread /dev/\n"
+    expect run_survey(stated, "--system system /") == CommandResult { exit_code: 0, stdout }
+  })
+}
+
+test "a link to the null device meets its own need and its folder's" with scenarios {
+  with_empty_dev(() => {
+    contents = "link /data/debug.log /dev/null\nlink /run/home/.history ../../dev/null\n"
+    stated = """
+      write /data/debug.log
+      erase /run/home/.history
+      write /data/
+      erase /run/home/
+      read /run/home/
+      survive /data/spool/receipts.db
+
+      """
+    stdout = """
+      ok    write /data/debug.log -> /dev/null (null device)
+      ok    erase /run/home/.history -> /dev/null (null device)
+      ok    write /data/ -> /data (persistent)
+      ok    erase /run/home/ -> /run/home (scratch)
+      ok    read /run/home/ -> /run/home (scratch)
+      ok    survive /data/spool/receipts.db -> /data/spool/receipts.db (persistent)
+
+      {hidden_in_run}
+
+      6 needs, 0 failed, 2 hidden entries
+
+      """
+    expect run_startup(contents, stated) == CommandResult { exit_code: 0, stdout }
+  })
+}
+
+test "the rest of a folder with a link to the null device is still checked" with scenarios {
+  with_empty_dev(() => {
+    stdout = """
+      FAIL  erase /run/home/
+            at every start, through /run/home/scans: what's written is kept, and has to be erased
+              link /run/home/scans (scratch, made by steps:2) -> /data/spool
+              ends at /data/spool (persistent)
+      FAIL  write /dev/zero
+            at every start: the write fails, because the area is read-only
+              ends at /dev/zero (system)
+      FAIL  read /run/null
+            at every start: there's nothing to read
+              ends at /run/null (scratch)
+
+      {hidden_in_run}
+
+      3 needs, 3 failed, 2 hidden entries
+
+      """
+    contents = "link /run/home/.history /dev/null\nlink /run/home/scans /data/spool\n"
+    expect run_startup(contents, "erase /run/home/\nwrite /dev/zero\nread /run/null\n")
+      == CommandResult { exit_code: 1, stdout }
+  })
+}
+
+test "nothing survives in the null device, and a copy of it is only a device" with scenarios {
+  with_empty_dev(() => {
+    stdout = """
+      FAIL  survive /data/receipts.db
+            at every start: what's written is thrown away, and has to survive
+              link /data/receipts.db (persistent, made by steps:1) -> /dev/null
+              ends at /dev/null (null device)
+      FAIL  write /run/dev/null
+            at every start: this is a device, a pipe or a socket, so a write could go anywhere
+              ends at /run/dev/null (scratch)
+
+      {hidden_in_run}
+
+      2 needs, 2 failed, 2 hidden entries
+
+      """
+    contents = "link /data/receipts.db /dev/null\ncopy /run/dev /dev\n"
+    expect run_startup(contents, "survive /data/receipts.db\nwrite /run/dev/null\n")
+      == CommandResult { exit_code: 1, stdout }
+  })
+}

@@ -68,6 +68,7 @@ fn reason(fault: Fault) -> Text {
     :special => "this is a device, a pipe or a socket, so a write could go anywhere"
     :read_only => "the write fails, because the area is read-only"
     :wiped => "what's written vanishes at restart"
+    :discarded => "what's written is thrown away, and has to survive"
     :kept => "what's written is kept, and has to be erased"
     :folder_kept => "a folder that's made on the way is kept, and has to be erased"
     :moved(from) => "the path no longer leads to what was written at {shown(path_of(from))}"

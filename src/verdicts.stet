@@ -15,6 +15,7 @@ pub type Fault =
   | special    // A device, a pipe or a socket may send what's written anywhere.
   | read_only
   | wiped
+  | discarded  // What's written to the null device can't be found again.
   | kept
   | folder_kept         // The path ends in scratch space, but mkdir leaves a folder on the way.
   | moved(from: Place)  // The path no longer leads to what was written before the restart.
@@ -165,8 +166,11 @@ fn check_contents(kiosk: Kiosk, kind: Kind, start: Start, top: Place) -> List<Fi
 
       route = routes.follow_from(kiosk, start, folder, name)
       if fault_of(kiosk, kind, route) is some(fault) {
+        via = (copy folder) + [name]
+        if kiosk.is_null_device(via) { continue }  // Unlike a link to it, it turns no write aside.
+
         proof fault_is_real(kiosk, kind, start, top, folder, name)
-        findings.push(Finding { start, route, fault, via: (copy folder) + [name] })
+        findings.push(Finding { start, route, fault, via })
       } else if route.end == :found(:folder) and not seen.has(route.place) {
         proof subfolder_is_inside(kiosk, start, top, folder, name, route.place)
         proof reaching_counts(model.listings(kiosk), reached, pending, route.place)
@@ -220,6 +224,11 @@ fn fault_of(kiosk: Kiosk, kind: Kind, route: Route) -> Fault? {
   match route.end {
     :blocked(obstacle) => :blocked(obstacle)
     :vacant if kind == :read => :missing
+    :found(:special) if kiosk.is_null_device(route.place) => if kind == :survive {
+      :discarded
+    } else {
+      none
+    }
     :found(:special) if kind != :read => :special
     :vacant | :found(_) => storage_fault(kind, kiosk.storage_at(route.place))
   }

@@ -1,4 +1,4 @@
-import ./samples { area, place, sample }
+import ./samples { area, place, sample, with_dev, with_null_device }
 import ./tree
 
 // Returns the faults of the need on this line, at the first start and after a restart.
@@ -127,4 +127,52 @@ test "a link that's made can take passenger data to persistent storage" {
   kiosk.make(place("/tmp/app"), :folder, "steps:1")
   kiosk.make(place("/tmp/app/scans"), :link("/data"), "steps:1")
   expect faults(kiosk, each("erase /tmp/app/scans/a", "erase /tmp/")) == ([:kept], [:kept])
+}
+
+test "a path that ends at the null device meets every need but survive, whatever area /dev is in" {
+  kiosk = with_dev(each(Storage.all))
+  for kind in ["erase", "write", "read"] { expect faults(kiosk, "{kind} /dev/null") == ([], []) }
+  expect faults(kiosk, "survive /dev/null") == ([:discarded], [:discarded])
+}
+
+test "the null device meets a need only at a start at which the path ends there" {
+  kiosk = with_null_device(system: ["log -> tmp/log"], scratch: ["log -> ../dev/null"])
+  expect faults(kiosk, each("erase /log", "write /log")) == ([], [])
+  expect faults(kiosk, "read /log") == ([], [:missing])
+  expect faults(kiosk, "survive /log") == ([:discarded], [:wiped])
+}
+
+test "a write to any other device fails" {
+  kiosk = with_null_device(system: ["dev/zero|"], data: ["dev/null|", "log -> dev/null"])
+  path = each("/dev/zero", "/data/dev/null", "/data/log", "/data/dev/")
+  expect faults(kiosk, "write {path}") == ([:special], [:special])
+}
+
+test "the null device doesn't fail the folder that it's in" {
+  expect faults(with_dev(:scratch), each("erase /dev/", "write /dev/", "read /")) == ([], [])
+  expect faults(with_dev(:scratch, ["null|"]), "read /dev/") == ([], [])
+  expect faults(with_dev(:persistent), "survive /dev/") == ([], [])
+  expect faults(with_dev(:system), "write /dev/") == ([:read_only], [:read_only])
+}
+
+test "a link to the null device fails its folder only if that has to survive" {
+  kiosk = with_null_device(data: ["app/log -> /dev/null"], scratch: ["log -> /data/app/log"])
+  expect faults(kiosk, each("write /data/", "read /data/", "erase /tmp/")) == ([], [])
+  expect faults(kiosk, "survive /data/") == ([:discarded], [:discarded])
+  expect faults(with_dev(:persistent, ["log -> null"]), "survive /dev/")
+    == ([:discarded], [:discarded])
+}
+
+test "a link that goes on past the null device fails its folder" {
+  kiosk = with_null_device(data: [each("log -> /dev/null/", "log -> /dev/null/../null")])
+  expect faults(kiosk, "write /data/") == ([:blocked(:not_folder)], [:blocked(:not_folder)])
+}
+
+test "a link to the null device can still be lost at restart" {
+  expect lost(with_null_device(scratch: ["log -> /dev/null"]), "read /tmp/") == ["/tmp/log"]
+}
+
+test "erase can't leave a folder in persistent storage on its way to the null device" {
+  expect faults(with_null_device(), "erase /data/ABC123/../../dev/null mkdir")
+    == ([:folder_kept], [:folder_kept])
 }
