@@ -3,12 +3,14 @@
 
 Each kiosk is copied into two plain folders, one for each start. The writes are then really made
 there, by openat2 with RESOLVE_IN_ROOT, which has the kernel treat that folder as /. Each kiosk is
-then given startup steps, which are really run, and is compared again.
+then given startup steps, which are really run, and is compared again. Making a device takes
+root, so a named pipe stands in for each, including the null device.
 """
-import contextlib, ctypes, errno, itertools, os, random, re, shutil, struct, subprocess, sys
+import contextlib, ctypes, errno, itertools, multiprocessing, os, random, re, shutil, stat, struct, subprocess, sys
 from collections import Counter
 
 KIOSKS, NEEDS_EACH, STEPS_EACH, NEEDS_AFTER_STEPS = 500, 80, 12, 25
+KIOSKS_WITH_DEVICES = 100
 SYS_OPENAT2, RESOLVE_IN_ROOT = 437, 0x10
 FOLDER = os.O_PATH | os.O_DIRECTORY
 STARTS = ["first", "restart"]
@@ -47,7 +49,12 @@ def is_within(place, point):
 def entry_at(path):
     if os.path.islink(path):
         return "-> " + os.readlink(path)
-    return "folder" if os.path.isdir(path) else "file" if os.path.exists(path) else None
+    if os.path.exists(path):
+        return {stat.S_IFDIR: "folder", stat.S_IFREG: "file", stat.S_IFIFO: "device"}[stat.S_IFMT(os.stat(path).st_mode)]
+
+
+def copy_leaf(source, path):
+    (os.mkfifo if entry_at(source) == "device" else os.mknod)(path)
 
 
 def entries_below(top):
@@ -67,6 +74,7 @@ class Kiosk:
     def __init__(self):
         self.areas, self.hidden = {}, []  # An area is its storage and its folder, by its point.
         self.staged_links = []  # These are the ones in scratch space.
+        self.null_device = None
         for start in STARTS:
             os.mkdir(start)
 
@@ -91,11 +99,18 @@ class Kiosk:
             if (start, storage) == ("restart", "scratch"):
                 os.mkdir(start + place)
             else:
-                shutil.copytree(staged, start + place, symlinks=True)
+                shutil.copytree(staged, start + place, symlinks=True, copy_function=copy_leaf)
         self.areas[place] = (storage, staged)
         if storage == "scratch":
             links = [it for it in entries_below(staged) if os.path.islink(f"{staged}/{it}")]
             self.staged_links += [os.path.join(place, link) for link in links]
+
+    def provide_null_device(self):
+        if entry_at("restart/dev") == "folder" and entry_at("first/dev/null") in [None, "device"]:
+            self.null_device = "/dev/null"
+            for start in STARTS:
+                if not entry_at(f"{start}/dev/null"):
+                    os.mkfifo(f"{start}/dev/null")
 
     def use(self, start, kind, path, is_folder):
         """Reads or writes a path, and returns where that landed if it meets the need."""
@@ -105,12 +120,16 @@ class Kiosk:
             if place:
                 os.remove(start + place)
         if place and os.path.isdir(start + place) == is_folder:
+            if kind != "read" and entry_at(start + place) == "device":
+                return place if place == self.null_device and kind != "survive" else None
             return place if self.storage(place) in ALLOWED[kind] else None
 
     def contents_pass(self, start, kind, folder, seen):
         seen.add(folder)
         for name in os.listdir(start + folder):
             path = os.path.join(folder, name)
+            if path == self.null_device:
+                continue
             is_folder = land(start, path, FOLDER) is not None
             place = self.use(start, kind, path, is_folder)
             if not place:
@@ -164,7 +183,7 @@ class Kiosk:
             return ["restart"]
         if kind == "erase" and any(leaves):
             return [start for start, is_left in zip(STARTS, leaves) if is_left]
-        return f"{restart} ({self.storage(restart)})"
+        return f"{restart} ({'null device' if restart == self.null_device else self.storage(restart)})"
 
     @contextlib.contextmanager
     def without_wiped_links(self, start):
@@ -209,6 +228,8 @@ class Kiosk:
                 os.mkdir(start + place)
             elif entry == "file":
                 os.mknod(start + place)
+            elif entry == "device":
+                os.mkfifo(start + place)
             else:
                 os.symlink(entry.removeprefix("-> "), start + place)
             made.append(start + place)
@@ -227,16 +248,30 @@ class Kiosk:
         return failed
 
 
+class Rng(random.Random):
+    """The later seeds give kiosks with devices, and with paths that often lead to one."""
+
+    def __init__(self, seed):
+        super().__init__(seed)
+        self.has_devices = seed >= KIOSKS
+        self.names = ["a", "dev", "null"] if self.has_devices else ["a", "b", "c"]
+
+
 def random_path(rng):
-    names = ["a", "b", "c"] * 4 + ["..", "..", ".", ""]
+    if rng.has_devices and rng.random() < 0.3:
+        return rng.choice(["", "../"]) + "dev/null"
+    names = rng.names * 4 + ["..", "..", ".", ""]
     return "/".join(rng.choices(names, k=rng.choice([1, 1, 1, 2, 2, 3, 5]))) or "."
 
 
 def stage(rng, folder, depth=0):
     os.mkdir(folder)
-    for name in "abc":
+    for name in rng.names:
         path, roll = f"{folder}/{name}", rng.random()
-        if roll < 0.55 - 0.2 * depth:
+        if name == "null" and rng.random() < 0.7:
+            if roll < 0.3:
+                os.mkfifo(path)
+        elif roll < 0.55 - 0.2 * depth:
             stage(rng, path, depth + 1)
         elif roll < 0.8 - 0.2 * depth:
             os.symlink(rng.choice(["", "/"]) + random_path(rng), path)
@@ -368,6 +403,7 @@ def compare(rng, tally, step_tally):
             else:
                 is_attachable = False
         arguments += [f"--{storage}", staged, point]
+    kiosk.provide_null_device()
 
     needs = random_needs(rng, kiosk, NEEDS_EACH)
     # Few of those make a folder in one area and end in another, so these go from each to each.
@@ -400,6 +436,21 @@ def compare_needs(kiosk, needs, run, tally):
     assert sorted(hidden) == sorted(kiosk.hidden), (run.args, hidden, kiosk.hidden)
     tally["hidden"] += len(hidden)
     tally["left behind"] += run.stdout.count("a folder that's made on the way is kept")
+    tally["null device"] += run.stdout.count("-> /dev/null (null device)")
+    tally["thrown away"] += run.stdout.count("what's written is thrown away")
+    tally["other device"] += run.stdout.count("this is a device, a pipe or a socket")
+
+
+def compare_seed(seed):
+    tally, step_tally = Counter(), Counter()
+    os.mkdir(f"seed{seed}")
+    with contextlib.chdir(f"seed{seed}"):
+        try:
+            compare(Rng(seed), tally, step_tally)
+        except AssertionError as difference:
+            raise AssertionError(f"seed {seed}: {difference}") from None
+    shutil.rmtree(f"seed{seed}")
+    return tally, step_tally
 
 
 try:
@@ -411,21 +462,15 @@ except OSError as error:
 
 compare_limits()
 
-tally, step_tally = Counter(), Counter()
-for seed in range(KIOSKS):
-    os.mkdir(f"seed{seed}")
-    os.chdir(f"seed{seed}")
-    try:
-        compare(random.Random(seed), tally, step_tally)
-    except AssertionError as difference:
-        sys.exit(f"seed {seed}: {difference}")
-    os.chdir("..")
-    shutil.rmtree(f"seed{seed}")
+with multiprocessing.get_context("fork").Pool(4) as pool:
+    tallies = list(pool.imap(compare_seed, range(KIOSKS + KIOSKS_WITH_DEVICES)))
+tally, step_tally = (sum(each, Counter()) for each in zip(*tallies))
 
 # The kiosks have to be varied enough to mean something.
 print(sorted(tally.items()), sorted(step_tally.items()), sep="\n")
 assert tally["hidden"] > 100 and tally["can't attach"] > 5
 assert tally["lost"] > 100 and tally["left behind"] > 20
+assert all(it[end] > 20 for it in [tally, step_tally] for end in ["null device", "thrown away", "other device"])
 assert all(tally[f"{kind} ok"] > 50 and tally[f"{kind} fails ['restart']"] > 0 for kind in ALLOWED)
 assert step_tally["wiped link"] > 50 and step_tally["made links"] > 100 and step_tally["lost"] > 100
 for action in ["folder", "file", "link", "copy"]:
