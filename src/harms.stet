@@ -16,11 +16,16 @@ pub proof fn nothing_leaks_from_a_folder(kiosk: Kiosk, need: Need, start: Start,
 
   spec write = model.finish(kiosk, start, false, Walk { place: top.place, names })
   claim if need.kind == :erase and write.end is not :blocked(_) {
-    model.storage(kiosk, write.place) == :scratch
+    model.storage(kiosk, write.place) == :scratch or meaning.ends_at_null_device(kiosk, write)
   }
 
   claim if need.kind == :survive and write.end is not :blocked(_) {
     model.storage(kiosk, write.place) == :persistent
+  }
+
+  // What has to survive is thrown away only if its own last name is the null device's.
+  claim if need.kind == :survive and meaning.ends_at_null_device(kiosk, write) {
+    names.size > 0 and names[names.size - 1] == "null"
   }
 
   spec probe = Walk { place: top.place, names: [] }
@@ -77,7 +82,7 @@ pub proof fn verdict_ignores_scratch(a: Kiosk, b: Kiosk, need: Need) {
 }
 
 pub spec fn differ_only_in_scratch(a: Kiosk, b: Kiosk) -> Bool {
-  if not identical(a.made, b.made) { return false }
+  if not identical(a.made, b.made) or a.has_null_device != b.has_null_device { return false }
 
   a.attachments.size == b.attachments.size and every at, one in a.attachments {
     other = b.attachments[at]

@@ -7,7 +7,7 @@ import ./tree { Entry, Place, Tree }
 pub type Storage = system | persistent | scratch
 
 // At the first start, everything that was staged is there. After a restart, scratch space has only
-// what the startup steps make.
+// what the startup steps make, and any null device.
 pub type Start = first | restart
 
 // `staged_at` names the area's folder on the build computer, and is only for reports.
@@ -39,6 +39,8 @@ pub type Kiosk {
   // Each later area is attached at a folder that's there at every start.
   claim every at in 1..@attachments.size { model.is_listed_folder(self, @attachments[at].point) }
 
+  claim if @has_null_device { model.staged(@made, ["dev"], "null") == :special }
+
 pub fn Kiosk.new(take root: Area) -> Kiosk {
   Kiosk { attachments: [Attachment { point: [], area: root }] }
 }
@@ -54,6 +56,21 @@ pub fn Kiosk.attach(edit self, take point: Place, take area: Area) {
 // Linux provides this device once the areas are attached, even in a read-only one. It's an entry
 // like any other device's, so a copy of it is just a device.
 pub fn Kiosk.provide_null_device(edit self) {
+  proved require not @has_null_device
+  claim @has_null_device
+    == (model.entry(old self, :restart, ["dev"]) == :folder
+      and model.entry(old self, :first, model.dev_null()) is none | some(:special))
+
+  // Nothing else changes, so the same files are hidden.
+  claim identical(@attachments, old @attachments)
+  claim every start: Start {
+    every other: model.Spot {
+      had = model.entry(old self, start, other.place)
+      model.entry(self, start, other.place)
+        == if model.is_null_device(self, other.place) { :special } else { had }
+    }
+  }
+
   if @entry_at(dev, :restart) != :folder { return }
   if @entry_at(dev_null, :first) is not none | some(:special) { return }
 
@@ -61,14 +78,21 @@ pub fn Kiosk.provide_null_device(edit self) {
   @has_null_device = true
 }
 
-pub fn Kiosk.is_null_device(self, place: [Text]) -> Bool { @has_null_device and place == dev_null }
+pub fn Kiosk.is_null_device(self, place: [Text]) -> Bool {
+  claim result == model.is_null_device(self, place)
+  claim if result {
+    every start: Start { model.entry(self, start, place) == :special }
+  }
+
+  @has_null_device and place == dev_null
+}
 
 // Makes an entry at every start that lacks it.
 pub fn Kiosk.make(edit self, place: [Text], entry: Entry, origin: Str) {
   // Nothing is ever made in a read-only area, or over something else.
   proved require every start: Start { model.can_have(self, start, place, entry) }
 
-  claim identical(@attachments, old @attachments)
+  claim identical(@attachments, old @attachments) and @has_null_device == old @has_null_device
   claim every start: Start {
     every other: model.Spot {
       model.entry(self, start, other.place)
@@ -116,14 +140,14 @@ pub fn Kiosk.is_attachment_point(self, place: [Text]) -> Bool {
 pub fn Kiosk.entry_at(self, place: [Text], start: Start) -> Entry? {
   claim result == model.entry(self, start, place)
 
-  // Only a step or the area that holds the place can supply it, so nothing beneath an attachment
-  // point shows.
+  // Only what's made or the area that holds the place can supply it, so nothing beneath an
+  // attachment point shows.
   claim if result is not none and result != @made.entry_at(place) {
     top = @attachments[@holder_of(place)]
     result == top.area.tree.entry_at(place[top.point.size..])
   }
 
-  // After a restart, scratch space has nothing but its own top folder and what the steps make.
+  // After a restart, scratch space has nothing but its own top folder and what's made.
   claim if start == :restart and @storage_at(place) == :scratch and result is some(entry) {
     (entry == :folder and @is_attachment_point(place)) or entry == @made.entry_at(place)
   }
@@ -138,7 +162,7 @@ pub fn Kiosk.entry_at(self, place: [Text], start: Start) -> Entry? {
 
 // Returns the names that the running kiosk has in a folder, in the order of their bytes.
 pub fn Kiosk.names_in(self, folder: [Text], start: Start, skips_files: Bool = false) -> List<Text> {
-  // After a restart, a folder in scratch space is empty unless a step makes something in it.
+  // After a restart, a folder in scratch space is empty unless something is made in it.
   claim if start == :restart and model.storage(self, folder) == :scratch {
     result.is_empty() or @made.folders.has(folder)
   }

@@ -37,8 +37,13 @@ pub spec fn landing(kiosk: Kiosk, need: Need, start: Start) -> Walk {
 
 pub spec fn suits(kiosk: Kiosk, kind: Kind, walk: Walk) -> Bool {
   if kind == :read { return walk.end is :found(_) }
+  if ends_at_null_device(kiosk, walk) { return kind != :survive }
   walk.end is :vacant | :found(:file) | :found(:folder)
     and allows(kind, model.storage(kiosk, walk.place))
+}
+
+pub spec fn ends_at_null_device(kiosk: Kiosk, walk: Walk) -> Bool {
+  walk.end == :found(:special) and model.is_null_device(kiosk, walk.place)
 }
 
 pub spec fn allows(kind: Kind, storage: Storage) -> Bool {
@@ -87,6 +92,7 @@ pub spec fn entry_suits(
     // A folder that's read mustn't lose anything that it had at the first start.
     none => kind != :read or model.entry(kiosk, :first, folder + [name]) is none
     some(:file) => allows(kind, model.storage(kiosk, folder + [name]))
+    some(:special) if model.is_null_device(kiosk, folder + [name]) => true
     some(_) => suits(kiosk, kind, opened(kiosk, start, folder, name))
   }
 }

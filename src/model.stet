@@ -42,6 +42,13 @@ pub spec fn entry(kiosk: Kiosk, start: Start, place: [Name]) -> Entry? {
   staged(attachment.area.tree, place[attachment.point.size..place.size - 1], place[place.size - 1])
 }
 
+pub spec fn dev_null() -> List<Name> { ["dev", "null"] }
+
+pub spec fn is_null_device(kiosk: Kiosk, place: [Name]) -> Bool {
+  kiosk.has_null_device and place == dev_null()
+}
+
+// A step made what's at this place, or it's the null device.
 pub spec fn is_made(kiosk: Kiosk, place: [Name]) -> Bool {
   place.size > 0 and staged(kiosk.made, place[..place.size - 1], place[place.size - 1]) is not none
 }

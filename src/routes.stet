@@ -47,7 +47,7 @@ pub fn follow(
   // It makes folders only when it's asked to, never in a read-only area or over what's there.
   claim every folder in result.made { may_make(kiosk, start, makes_folders, folder) }
 
-  // After a restart, all that it follows or finds in scratch space was made by a step.
+  // After a restart, all that it follows or finds in scratch space is made at every start.
   claim if start == :restart {
     every hop in result.hops {
       model.storage(kiosk, hop.link) != :scratch or model.is_made(kiosk, hop.link)

@@ -25,6 +25,9 @@ pub fn run(edit kiosk: Kiosk, stated: [Step]) {
   claim identical(kiosk.attachments, (old kiosk).attachments)
   claim every spot: Spot { is_unharmed(old kiosk, kiosk, spot.place) }
 
+  // No step can make a null device, or take it away.
+  claim kiosk.has_null_device == (old kiosk).has_null_device
+
   for step in stated { run_step(edit kiosk, step) }
 }
 

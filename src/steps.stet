@@ -1,6 +1,7 @@
 // The file of startup steps, which has a line for each thing that the kiosk makes at each start, as
 // in `folder /run/lock`.
 import ./lines { BadLine, Mistake }
+import ./model
 import ./routes
 
 pub type Action = folder | file | link(target: Text) | copy_of(source: Text)
@@ -9,6 +10,13 @@ pub type Action = folder | file | link(target: Text) | copy_of(source: Text)
 pub data Step { origin: Text, path: Text, action: Action }
 
 pub fn parse(file_name: Str, contents: [u8]) -> List<Step> {
+  // Linux could make each link that's read.
+  claim if succeeds {
+    every step in result {
+      if step.action is :link(target) { model.size_on_disk(target) <= 4095 }
+    }
+  }
+
   var steps = List<Step>()
   for index, line in lines.text_of(contents).lines() {
     number = index + 1
@@ -47,7 +55,9 @@ fn parse_line(origin: Str, line: Str) -> Step? {
 fn target_from(word: Str) -> Text {
   if word.is_empty() { fail Mistake.empty_target }
   if word.has(0) { fail Mistake.zero_byte }
-  if routes.byte_count(word) > routes.max_path_bytes { fail Mistake.long_target }
 
-  lines.respelled(word)
+  target = lines.respelled(word)
+  if routes.byte_count(target) > routes.max_path_bytes { fail Mistake.long_target }
+
+  target
 }

@@ -34,17 +34,27 @@ pub fn check(kiosk: Kiosk, need: Need) -> List<Finding> {
     every start: Start { meets(kiosk, need.kind, route_of(kiosk, need, start)) }
   }
 
-  // Passenger data never passes if it would land in persistent storage.
+  // Passenger data never passes if it would land in persistent storage. The null device is no part
+  // of the area that it's in.
   claim every start: Start {
-    lands_in = kiosk.storage_at(route_of(kiosk, need, start).place)
-    if need.kind == :erase and lands_in == :persistent { not result.is_empty() }
+    place = route_of(kiosk, need, start).place
+    is_kept = kiosk.storage_at(place) == :persistent and not model.is_null_device(kiosk, place)
+    if need.kind == :erase and is_kept { not result.is_empty() }
+  }
+
+  // The only device that a write may end at is /dev/null, and nothing that has to survive may.
+  claim every start: Start {
+    walk = meaning.landing(kiosk, need, start)
+    if result.is_empty() and need.kind != :read and walk.end == :found(:special) {
+      walk.place == model.dev_null() and kiosk.has_null_device and need.kind != :survive
+    }
   }
 
   // An `erase` need that passes makes nothing that outlasts a restart, not even a folder.
   claim if need.kind == :erase and result.is_empty() {
     every start: Start {
       route = route_of(kiosk, need, start)
-      model.storage(kiosk, route.place) == :scratch
+      (model.storage(kiosk, route.place) == :scratch or model.is_null_device(kiosk, route.place))
         and every folder in route.made { model.storage(kiosk, folder) == :scratch }
     }
   }
@@ -94,11 +104,12 @@ pub fn check(kiosk: Kiosk, need: Need) -> List<Finding> {
 // The spec's words for each need.
 spec fn meets(kiosk: Kiosk, kind: Kind, route: Route) -> Bool {
   can_write = route.end is :vacant | :found(:file) | :found(:folder)
+  is_discarded = route.end == :found(:special) and model.is_null_device(kiosk, route.place)
   storage = kiosk.storage_at(route.place)
   match kind {
     :survive => can_write and storage == :persistent
-    :erase => can_write and storage == :scratch
-    :write => can_write and storage != :system
+    :erase => (can_write and storage == :scratch) or is_discarded
+    :write => (can_write and storage != :system) or is_discarded
     :read => route.end is :found(_)
   }
 }

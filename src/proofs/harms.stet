@@ -103,7 +103,12 @@ proof fn walk_stays_allowed(
   decreases (rest.size, max(40 - walk.link_count, 0), probe.names.size)
 
   spec landed = model.finish(kiosk, start, false, walk)
-  claim landed.end is :blocked(_) or meaning.allows(kind, model.storage(kiosk, landed.place))
+  claim landed.end is :blocked(_)
+    or meaning.allows(kind, model.storage(kiosk, landed.place))
+    or (kind != :survive and meaning.ends_at_null_device(kiosk, landed))
+  claim if kind == :survive and meaning.ends_at_null_device(kiosk, landed) {
+    rest.size > 0 and rest[rest.size - 1] == "null"
+  }
 
   if probe.names.size > 0 {
     next = model.step(kiosk, start, false, walk)
@@ -120,7 +125,8 @@ proof fn walk_stays_allowed(
     if name == "" or name == "." {
       walk_stays_allowed(kiosk, kind, start, top, descent, walk, next_probe, rest[1..])
     } else if model.size_on_disk(name) > 255
-        or model.entry(kiosk, start, walk.place + [name]) is none | some(:file) {} else {
+        or model.entry(kiosk, start, walk.place + [name]) is none | some(:file)
+        or model.is_null_device(kiosk, walk.place + [name]) {} else {
       parts_one(name, '/')
       entry_was_checked(
         kiosk,
