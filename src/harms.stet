@@ -1,10 +1,10 @@
 // What must never happen on a kiosk. These are proved of the model and of what a need means, and
 // the code is proved to agree with both.
-part proofs/harms
+part proofs/harms, proofs/null_device
 
 import ./kiosk { Kiosk, Start }
 import ./meaning
-import ./model { Name, Walk }
+import ./model { Name, Spot, Walk }
 import ./needs { Kind, Need }
 
 // If a folder's need is met, no path that goes down from that folder lands in the wrong storage,
@@ -108,4 +108,53 @@ pub proof fn attachment_point_never_moves(kiosk: Kiosk, point: Str) {
   claim model.landing(kiosk, :first, point, false) == later
 
   first_start_walks_alike(kiosk, Walk { place: [], names: point.parts('/') })
+}
+
+// A need whose path and folder never reach /dev/null is met just when it would be with no null
+// device, and its path leads to the same place.
+pub proof fn null_device_changes_no_other_need(bare: Kiosk, kiosk: Kiosk, need: Need) {
+  require differ_only_in_null_device(bare, kiosk)
+  require avoids_null(kiosk, need, :first), avoids_null(kiosk, need, :restart)
+  claim meaning.is_met(bare, need) == meaning.is_met(kiosk, need)
+  claim every start: Start {
+    meaning.landing(bare, need, start) == meaning.landing(kiosk, need, start)
+  }
+
+  needs_ignore_null(bare, kiosk, need, :first)
+  needs_ignore_null(bare, kiosk, need, :restart)
+}
+
+pub spec fn differ_only_in_null_device(bare: Kiosk, kiosk: Kiosk) -> Bool {
+  not bare.has_null_device
+    and kiosk.has_null_device
+    and identical(bare.attachments, kiosk.attachments)
+    and every start: Start {
+      every spot: Spot {
+        spot.place == model.dev_null()
+          or model.entry(bare, start, spot.place) == model.entry(kiosk, start, spot.place)
+      }
+    }
+}
+
+// A path that reaches the null device stops there, so it's enough to look at where each one ends.
+pub spec fn avoids_null(kiosk: Kiosk, need: Need, start: Start) -> Bool {
+  walk = meaning.landing(kiosk, need, start)
+  walk.place != model.dev_null()
+    and if walk.end == :found(:folder) and need.path.ends_with("/") {
+      contents_avoid_null(kiosk, start, walk.place)
+    }
+}
+
+pub spec fn contents_avoid_null(kiosk: Kiosk, start: Start, top: [Name]) -> Bool {
+  every descent: meaning.Descent {
+    if meaning.descend(kiosk, start, top, descent.names) is some(folder) {
+      every name: Name { entry_avoids_null(kiosk, start, folder, name) }
+    }
+  }
+}
+
+pub spec fn entry_avoids_null(kiosk: Kiosk, start: Start, folder: [Name], name: Name) -> Bool {
+  model.entry(kiosk, start, folder + [name]) is none | some(:file)
+    or (folder + [name] != model.dev_null()
+      and meaning.opened(kiosk, start, folder, name).place != model.dev_null())
 }
