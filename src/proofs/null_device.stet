@@ -50,28 +50,9 @@ proof fn entries_ignore_null(
   claim meaning.subfolder(bare, start, folder, name)
     == meaning.subfolder(kiosk, start, folder, name)
 
-  lookups_ignore_null(bare, kiosk, start, Spot { place: folder + [name] })
-  lookups_ignore_null(bare, kiosk, :first, Spot { place: folder + [name] })
   if model.entry(kiosk, start, folder + [name]) is not none | some(:file) {
     walks_ignore_null(bare, kiosk, start, false, Walk { place: folder, names: name.parts('/') })
   }
-}
-
-proof fn entry_was_avoided(
-  kiosk: Kiosk,
-  start: Start,
-  top: [Name],
-  descent: meaning.Descent,
-  folder: [Name],
-  name: Name,
-) {
-  require contents_avoid_null(kiosk, start, top)
-  require meaning.descend(kiosk, start, top, descent.names) == folder
-  claim entry_avoids_null(kiosk, start, folder, name)
-
-  // A descent's names can be of any size, but an entry's can't.
-  model.listed_is_entry(kiosk, start, folder, name)
-  prove name.size <= 1 << 48 or model.entry(kiosk, start, folder + [name]) is none
 }
 
 proof fn descents_ignore_null(bare: Kiosk, kiosk: Kiosk, start: Start, top: [Name], names: [Name]) {
@@ -80,10 +61,8 @@ proof fn descents_ignore_null(bare: Kiosk, kiosk: Kiosk, start: Start, top: [Nam
   claim meaning.descend(bare, start, top, names) == meaning.descend(kiosk, start, top, names)
 
   if names.size > 0 {
-    above = meaning.Descent { names: names[..names.size - 1] }
-    descents_ignore_null(bare, kiosk, start, top, above.names)
-    if meaning.descend(kiosk, start, top, above.names) is some(folder) {
-      entry_was_avoided(kiosk, start, top, above, folder, names[names.size - 1])
+    descents_ignore_null(bare, kiosk, start, top, names[..names.size - 1])
+    if meaning.descend(kiosk, start, top, names[..names.size - 1]) is some(folder) {
       entries_ignore_null(bare, kiosk, :read, start, folder, names[names.size - 1])
     }
   }
