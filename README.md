@@ -81,12 +81,27 @@ Each line has a need and an absolute path. Words are quoted as in a shell, and `
   staged files.
 - `erase` also fails at any start at which its `mkdir` makes a folder in persistent storage, as in
   `erase /data/ABC123/../../tmp/scan mkdir`. Passing through a folder that's already there is fine.
-- A write to a device, a named pipe or a socket fails.
+- A write to a device, a named pipe or a socket fails, except as "The null device" says.
 - A write follows a link in its last name, since a need doesn't say how the application saves. An
   application that saves by renaming replaces the link instead, so its file's folder should have a
   need too.
 
 Owners and permissions aren't checked. NOTES.md has the other assumptions.
+
+## The null device
+
+If, once the areas are attached, /dev is itself a folder that's there after a restart, the kiosk has
+the null device at /dev/null at every start, in any area. It takes the place of a device, a pipe or a
+socket. But if a file, a folder or a link is there at the first start, that stays, and there's no
+null device.
+
+- A path that ends there, directly or through links, meets `erase`, `write` and `read` at that start.
+  It's shown as in `ok    write /data/debug.log -> /dev/null (null device)`.
+- It fails `survive`, since what's written is thrown away.
+- A link to it is judged in the same way inside a need's folder, so it fails `survive` of that folder.
+  The device itself fails no folder.
+- It isn't a folder, so a path that goes on past it, or ends in `/`, fails.
+- To a startup step it's a device like any other, and a copy of it isn't the null device.
 
 ## Startup steps
 
@@ -116,7 +131,7 @@ made a link, as in `link /run/scans (scratch, made by steps:2) -> /data/spool`.
 
 The proofs are against a model of path resolution (src/model.stet) and a definition of when a need
 is met and what a step does (src/meaning.stet), which call none of the program's code. Except under
-"Wildcards", they start from the staged names, the steps and the needs as they've been read into
+"Wildcards" and "Targets", they start from the staged names, the steps and the needs as they've been read into
 memory.
 
 Proved, for every kiosk, path, step and need:
@@ -126,31 +141,39 @@ Proved, for every kiosk, path, step and need:
   kiosk has at that start.
 - **`mkdir`** makes a folder only for a step or if the need says so, and never in a read-only area or over
   something that's there.
-- **Verdicts.** A need passes if it's met as "Needs" above says, and only then. So an `erase` path
-  that lands in persistent storage, or makes a folder there on the way, never passes. A `survive`
-  path that passes lands at the same place in persistent storage at both starts. Checking a need
-  always ends, whatever loops links make.
+- **Verdicts.** A need passes if it's met as "Needs" and "The null device" above say, and only then.
+  So an `erase` path that lands in persistent storage, or makes a folder there on the way, never
+  passes. A `survive` path that passes lands at the same place in persistent storage at both starts.
+  Checking a need always ends, whatever loops links make.
 - **Folders.** If a folder passes `erase` or `survive`, every path that goes down from it either
-  fails or lands in the right storage, whatever links it meets. If a folder passes `read`, every
-  path that opens something by going down from it at the first start opens the same thing after a
-  restart. Neither covers a path that has `..` in it, or that makes further folders as it goes.
+  fails or lands in the right storage, whatever links it meets, or else ends at the null device. For
+  `survive`, it can end there only if /dev is persistent and the path's own last name is `null`. If a
+  folder passes `read`, every path that opens something by going down from it at the first start
+  opens the same thing after a restart. Neither covers a path that has `..` in it, or that makes
+  further folders as it goes.
+- **The null device** is provided just when its section says, and nothing else changes when it is. No
+  step makes one or takes it away. A write to any other device, pipe or socket never passes, and nor
+  does a `survive` path that ends at this one. Given what the steps make, a need whose path and folder
+  never reach /dev/null gets the same verdict and landing place as it would with no null device.
 - **Steps.** A step succeeds just when "Startup steps" above says that it does at both starts, and
   each start then gains what the step asks for and nothing else. The steps never change or replace
   what's there, and make nothing in a read-only area. All that they make is there at every start, at
   the same place. Running them always ends, and no need is checked unless they've all succeeded.
 - **What steps make** counts in all of these rules, like what's staged. So an `erase` path never
   passes if a link that a step made or copied takes it to persistent storage.
-- **Restarts.** Given what the steps make, nothing that's staged in scratch space affects where a path
-  leads after a restart. Nor does it affect whether the need is met then, except that it can fail
-  `read` of a folder.
+- **Restarts.** Given what the steps make and whether there's a null device, nothing that's staged in
+  scratch space affects where a path leads after a restart. Nor does it affect whether the need is
+  met then, except that it can fail `read` of a folder.
 - **Attaching.** An area is attached just when its point leads to a folder after a restart and
   covers no earlier area. It's attached at that folder, and the point leads there at the first start
   too.
 - **Hidden files.** The list has every entry that's staged beneath a later attachment point, and
-  nothing else. Looking up a place there finds only what the covering area has or a step made. The
-  steps change nothing that's staged.
+  nothing else. Looking up a place there finds only what the covering area has or a step made, or
+  the null device. Neither that nor the steps change what's staged.
 - **Wildcards.** No need that's read from the file has `*` or `?` in its path. That such a line is
   refused, and not skipped, is only tested.
+- **Targets.** No `link` step that's read from the file has a TARGET of more than 4,095 bytes. That
+  such a line is refused, and a shorter one isn't, is only tested.
 - **The outcome.** The report's text for a need starts with `ok` if it passed, and with `FAIL` if
   not. Once it has accepted its command line, the program exits with 0 only if it read at least one
   need, and every need that it read is met on the kiosk that it assembled.
@@ -159,13 +182,14 @@ The compiler checks that only main and the reader of staged folders do any input
 they change no file. At run time, the program can only read what its command line names.
 
 Only tested:
-- That the model is what Linux does. test/kernel.py makes the writes for real in 500 random kiosks,
+- That the model is what Linux does. test/kernel.py makes the writes for real in 600 random kiosks,
   before and after it runs random steps in them. It compares the steps that fail, and the verdicts,
   landing places, lost entries and hidden files, with the kernel's. It also tries both sides of the
-  limits on links, names and paths. It's skipped on a kernel older than 5.6.
+  limits on links, names and paths. Named pipes stand in for devices, and it applies the null
+  device's rules itself. It's skipped on a kernel older than 5.6.
 - Reading the staged folders, the steps, the needs and the command line, attaching each option's
-  folder in order as the right kind of area, and then running the file's steps in order on the kiosk
-  whose needs are checked.
+  folder in order as the right kind of area, and then providing the null device and running the
+  file's steps in order on the kiosk whose needs are checked.
 - That the report prints every need and every hidden entry, and that the program does exit with 0
   when every need is met.
 - Which fault and which start a failure is reported with, the order of a route's links, which step
