@@ -235,10 +235,8 @@ fn fault_of(kiosk: Kiosk, kind: Kind, route: Route) -> Fault? {
   match route.end {
     :blocked(obstacle) => :blocked(obstacle)
     :vacant if kind == :read => :missing
-    :found(:special) if kiosk.is_null_device(route.place) => if kind == :survive {
-      :discarded
-    } else {
-      none
+    :found(:special) if kiosk.is_null_device(route.place) => {
+      if kind == :survive { :discarded } else { none }
     }
     :found(:special) if kind != :read => :special
     :vacant | :found(_) => storage_fault(kind, kiosk.storage_at(route.place))
