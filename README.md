@@ -81,7 +81,8 @@ Each line has a need and an absolute path. Words are quoted as in a shell, and `
   staged files.
 - `erase` also fails at any start at which its `mkdir` makes a folder in persistent storage, as in
   `erase /data/ABC123/../../tmp/scan mkdir`. Passing through a folder that's already there is fine.
-- A write to a device, a named pipe or a socket fails, except as "The null device" says.
+- A write to a device, a named pipe or a socket that's staged or copied fails, except as "The null
+  device" says. The survey doesn't know of the other devices that Linux provides at run time.
 - A write follows a link in its last name, since a need doesn't say how the application saves. An
   application that saves by renaming replaces the link instead, so its file's folder should have a
   need too.
@@ -131,8 +132,12 @@ made a link, as in `link /run/scans (scratch, made by steps:2) -> /data/spool`.
 
 The proofs are against a model of path resolution (src/model.stet) and a definition of when a need
 is met and what a step does (src/meaning.stet), which call none of the program's code. Except under
-"Wildcards" and "Targets", they start from the staged names, the steps and the needs as they've been read into
-memory.
+"Wildcards" and "Targets", they start from the staged names, the steps and the needs as they've been
+read into memory.
+
+The kiosk in these rules has only what's staged, what the steps make, and the null device. Anything
+else that Linux provides in /dev, /proc, /sys or /run is unknown to it. So `erase /dev/sda` passes as
+a new file if /dev is empty scratch space, though the real kiosk may have a disk there.
 
 Proved, for every kiosk, path, step and need:
 - **Routes.** A path ends where the model says, at the start that was asked for. So an absolute link
@@ -145,28 +150,31 @@ Proved, for every kiosk, path, step and need:
   So an `erase` path that lands in persistent storage, or makes a folder there on the way, never
   passes. A `survive` path that passes lands at the same place in persistent storage at both starts.
   Checking a need always ends, whatever loops links make.
-- **Folders.** If a folder passes `erase` or `survive`, every path that goes down from it either
-  fails or lands in the right storage, whatever links it meets, or else ends at the null device. For
-  `survive`, it can end there only if /dev is persistent and the path's own last name is `null`. If a
-  folder passes `read`, every path that opens something by going down from it at the first start
-  opens the same thing after a restart. Neither covers a path that has `..` in it, or that makes
-  further folders as it goes.
-- **The null device** is provided just when its section says, and nothing else changes when it is. No
-  step makes one or takes it away. A write to any other device, pipe or socket never passes, and nor
-  does a `survive` path that ends at this one. Given what the steps make, a need whose path and folder
-  never reach /dev/null gets the same verdict and landing place as it would with no null device.
+- **Folders.** These hold for every path that goes down from the folder, whatever links it meets,
+  unless the path has `..` in it or makes further folders as it goes.
+  - If the folder passes `erase`, the path fails, lands in scratch space or ends at the null device.
+  - If it passes `survive`, the path fails or lands in persistent storage. The one exception is the
+    null device's own entry, if going down from the folder reaches a persistent /dev.
+  - If it passes `read`, whatever the path opens at the first start, it also opens after a restart.
+- **The null device** is provided just when its section says, and no step makes one or takes it away.
+  A `survive` path that ends there never passes, and nor does a write to any other device, pipe or
+  socket that's staged or copied.
+- **Other needs.** The null device doesn't change the verdict or landing place of a need whose path
+  and folder never reach /dev/null, so long as the steps do the same with it as without it. They may
+  not: `copy /run/dev /dev` copies it as an ordinary device, which fails `erase /run/`.
 - **Steps.** A step succeeds just when "Startup steps" above says that it does at both starts, and
   each start then gains what the step asks for and nothing else. The steps never change or replace
   what's there, and make nothing in a read-only area. All that they make is there at every start, at
   the same place. Running them always ends, and no need is checked unless they've all succeeded.
 - **What steps make** counts in all of these rules, like what's staged. So an `erase` path never
   passes if a link that a step made or copied takes it to persistent storage.
-- **Restarts.** Given what the steps make and whether there's a null device, nothing that's staged in
-  scratch space affects where a path leads after a restart. Nor does it affect whether the need is
-  met then, except that it can fail `read` of a folder.
+- **Restarts.** What's staged in scratch space doesn't affect where a path leads after a restart, or
+  whether its need is met then, so long as the steps make the same things. There are two exceptions:
+  it can fail `read` of a folder, and a file, a folder or a link that's staged at /dev/null leaves the
+  kiosk with no null device.
 - **Attaching.** An area is attached just when its point leads to a folder after a restart and
-  covers no earlier area. It's attached at that folder, and the point leads there at the first start
-  too.
+  covers no earlier area. It's attached at that folder, which is the same at the first start. A later
+  area can still hide a link on the way there.
 - **Hidden files.** The list has every entry that's staged beneath a later attachment point, and
   nothing else. Looking up a place there finds only what the covering area has or a step made, or
   the null device. Neither that nor the steps change what's staged.
@@ -174,9 +182,9 @@ Proved, for every kiosk, path, step and need:
   refused, and not skipped, is only tested.
 - **Targets.** No `link` step that's read from the file has a TARGET of more than 4,095 bytes. That
   such a line is refused, and a shorter one isn't, is only tested.
-- **The outcome.** The report's text for a need starts with `ok` if it passed, and with `FAIL` if
-  not. Once it has accepted its command line, the program exits with 0 only if it read at least one
-  need, and every need that it read is met on the kiosk that it assembled.
+- **The outcome.** Once it has accepted its command line, the program exits with 0 only if it read at
+  least one need, and every need that it read is met on the kiosk that it assembled. A pass is worded
+  as `ok`, and a failure as `FAIL`.
 
 The compiler checks that only main and the reader of staged folders do any input or output, and that
 they change no file. At run time, the program can only read what its command line names.
@@ -190,8 +198,8 @@ Only tested:
 - Reading the staged folders, the steps, the needs and the command line, attaching each option's
   folder in order as the right kind of area, and then providing the null device and running the
   file's steps in order on the kiosk whose needs are checked.
-- That the report prints every need and every hidden entry, and that the program does exit with 0
-  when every need is met.
+- That the report prints every need with its own verdict and landing place, and every hidden entry,
+  and that the program does exit with 0 when every need is met.
 - Which fault and which start a failure is reported with, the order of a route's links, which step
   a link is shown with, which of a copy's entries is reported, which lost entries are named and in
   what order, that no hidden entry is listed twice, the rest of the report's wording, and the other
