@@ -43,3 +43,50 @@ Each of these was seen, and is as README.md or NOTES.md says. The worst are firs
    `copy /run/dev /dev` copies the null device as an ordinary one, so `erase /run/` fails.
 8. **Each folder need goes through its folder anew.** 1,000 needs whose folders all link to one tree of
    170,000 entries took 42 s, and 100 took 5 s.
+
+## 2027-01-08, of 3916311
+
+**No bug found.** This review looked where the one above didn't.
+
+Tried on the built program:
+- All 24 cases in examples.jsonl and ticket.jsonl.
+- test/kernel.py, changed to give a persistent or a scratch root and 25 steps, on 2,000 new seeds. As
+  committed, it only tries a read-only root. The program and the kernel agreed on every one.
+- 1,060 staged names of odd bytes, each quoted by bash, GNU printf and Python. Each need found its
+  name or was refused, except for the private-use characters that NOTES.md names.
+- SIGINT, SIGTERM, SIGHUP and SIGSTOP throughout a survey, and the first two while needs were being
+  piped in. Input and output pipes that stall for 70 s, steps from a named pipe, and only 4 to 16
+  open files. None gave a false pass or a short report.
+- Folders that can't be listed or entered, `..` after a link on the command line, options in other
+  orders and spellings, a staged block device and socket, and hidden files under nested points.
+- 300,000 failing links in a folder, 500 folders that all link to each other, a loop of 20,000 links,
+  a copy of 131,000 folders and a 50 MB line took under 5 s each. Only unlikely depths were costly:
+  100 `mkdir` needs that are 2,000 folders deep took 19 s, and 10 such steps took 1.6 GB.
+
+### For the owner to decide
+These are in addition to the eight above. Each was seen, and is as README.md or NOTES.md says. The
+worst are first. Scratch space is at /tmp, and persistent storage at /data.
+
+1. **A folder that's renamed during a survey is left out, with no warning.** With scratch/z/leak
+   linked to /data, `erase /tmp/` fails. When z was renamed to b while 40,000 other folders were being
+   read, it passed, though the link was in scratch space throughout. That could happen if a build is
+   still staging files. Should a folder that vanishes stop the survey, as an unreadable one does?
+2. **`read` passes for a file whose contents a restart wipes.** With fares.db staged in scratch space
+   and the step `file /tmp/fares.db`, both `read /tmp/fares.db` and `read /tmp/` pass. But after a
+   restart the step has only made a new file of that name.
+3. **A slightly wrong `erase` path passes as a new file.** With /tmp/scan linked to /data/x,
+   `erase /tmp/scan` fails, but it passes if a no-break or a zero-width space follows the name. The
+   report prints those as they are, so it seems to say that /tmp/scan is erased. It also passes with
+   a `;` after it, or if the file is cut short at `erase /tmp/sca`.
+4. **A name that's copied from the report may name something else.** `erase /tmp/` reports a leak
+   through `/tmp/c\x09d` (a tab), but `erase /tmp/c\x09d` passes, as /tmp/cx09d. So does
+   `erase '/tmp/a\\b'` for a leak that's reported through `/tmp/a\\b`.
+5. **A link step's TARGET may be an unexpanded variable or a pattern.** After
+   `link /tmp/s $DATA_FILE`, `erase /tmp/s` passes, at /tmp/$DATA_FILE. After `link /tmp/db /data/*`,
+   `survive /tmp/db` passes, though a PATH with `*` is refused.
+6. **A write that modes forbid passes.** `survive /data/app/db` is `ok` when the file is 0444 and its
+   folder 0555, though only root could write there.
+7. **Needs that can't both be met both pass,** as do `survive /data/db` and
+   `survive /data/db/r.db mkdir`, which want a file and a folder in one place.
+8. **An ordinary link into /proc fails its folder.** With /etc/mtab linked to /proc/self/mounts, as on
+   most systems, `read /etc/` fails. Engineers may drop that need, as they did for /dev/null.
