@@ -28,6 +28,15 @@ pub proof fn nothing_leaks_from_a_folder(kiosk: Kiosk, need: Need, start: Start,
     names.size > 0 and names[names.size - 1] == "null"
   }
 
+  // Nor does a write land where Linux may have a device. If there's no /dev, it can make that name.
+  claim if need.kind != :read and write.end is not :blocked(_) {
+    not model.is_within(write.place, ["dev"])
+      or meaning.ends_at_null_device(kiosk, write)
+      or (model.is_within(write.place, ["dev", "shm"])
+        and model.storage(kiosk, write.place) == :scratch)
+      or (write.place == ["dev"] and write.end == :vacant)
+  }
+
   spec probe = Walk { place: top.place, names: [] }
   walk_stays_allowed(kiosk, need.kind, start, top.place, [], Walk { ..probe, names }, probe, names)
 }

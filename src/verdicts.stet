@@ -50,6 +50,15 @@ pub fn check(kiosk: Kiosk, need: Need) -> List<Finding> {
     }
   }
 
+  // No write passes in /dev, except at the null device or in scratch space at /dev/shm.
+  claim every start: Start {
+    place = meaning.landing(kiosk, need, start).place
+    if result.is_empty() and need.kind != :read and model.is_within(place, ["dev"]) {
+      model.is_null_device(kiosk, place)
+        or (model.is_within(place, ["dev", "shm"]) and model.storage(kiosk, place) == :scratch)
+    }
+  }
+
   // An `erase` need that passes makes nothing that outlasts a restart, not even a folder.
   claim if need.kind == :erase and result.is_empty() {
     every start: Start {

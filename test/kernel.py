@@ -10,7 +10,7 @@ import contextlib, ctypes, errno, itertools, multiprocessing, os, random, re, sh
 from collections import Counter
 
 KIOSKS, NEEDS_EACH, STEPS_EACH, NEEDS_AFTER_STEPS = 500, 80, 12, 25
-KIOSKS_WITH_DEVICES = 100
+KIOSKS_WITH_DEVICES, KIOSKS_WITH_WRITABLE_ROOTS = 100, 200
 SYS_OPENAT2, RESOLVE_IN_ROOT = 437, 0x10
 FOLDER = os.O_PATH | os.O_DIRECTORY
 STARTS = ["first", "restart"]
@@ -124,6 +124,15 @@ class Kiosk:
                 return place if place == self.null_device and kind != "survive" else None
             return place if self.storage(place) in ALLOWED[kind] else None
 
+    def may_be_device(self, place):
+        is_shared_memory = is_within(place, "/dev/shm") and self.storage(place) == "scratch"
+        return is_within(place, "/dev") and place != self.null_device and not is_shared_memory
+
+    def meet(self, start, kind, path, is_folder):
+        """Like `use`, with the rules that hold for a need but not for a step."""
+        place = self.use(start, kind, path, is_folder)
+        return None if place and kind != "read" and self.may_be_device(place) else place
+
     def contents_pass(self, start, kind, folder, seen):
         seen.add(folder)
         for name in os.listdir(start + folder):
@@ -131,7 +140,7 @@ class Kiosk:
             if path == self.null_device:
                 continue
             is_folder = land(start, path, FOLDER) is not None
-            place = self.use(start, kind, path, is_folder)
+            place = self.meet(start, kind, path, is_folder)
             if not place:
                 return False
             if is_folder and place not in seen and not self.contents_pass(start, kind, place, seen):
@@ -165,7 +174,7 @@ class Kiosk:
     def try_need(self, start, kind, path, makes_folders):
         """Returns where the path landed if that meets the need, and whether it made a lasting folder."""
         made = self.make_folders(start, path) if makes_folders else []
-        place = self.use(start, kind, path, path.endswith("/"))
+        place = self.meet(start, kind, path, path.endswith("/"))
         for folder in reversed(made):
             os.rmdir(folder)
         if place and os.path.isdir(start + place) and not self.contents_pass(start, kind, place, set()):
@@ -249,17 +258,22 @@ class Kiosk:
 
 
 class Rng(random.Random):
-    """The later seeds give kiosks with devices, and with paths that often lead to one."""
+    """The later seeds give kiosks with devices, and with paths that often lead to one. The last
+    of them also have /dev/shm, and a root that can be written."""
 
     def __init__(self, seed):
         super().__init__(seed)
         self.has_devices = seed >= KIOSKS
         self.names = ["a", "dev", "null"] if self.has_devices else ["a", "b", "c"]
+        self.root = "system"
+        if seed >= KIOSKS + KIOSKS_WITH_DEVICES:
+            self.names = ["dev", "null", "shm"]
+            self.root = self.choice(["persistent", "persistent", "scratch"])
 
 
 def random_path(rng):
     if rng.has_devices and rng.random() < 0.3:
-        return rng.choice(["", "../"]) + "dev/null"
+        return rng.choice(["", "../"]) + "dev/" + ("null" if rng.root == "system" else rng.choice(rng.names))
     names = rng.names * 4 + ["..", "..", ".", ""]
     return "/".join(rng.choices(names, k=rng.choice([1, 1, 1, 2, 2, 3, 5]))) or "."
 
@@ -386,7 +400,7 @@ def compare_steps(rng, kiosk, arguments, tally):
 
 def compare(rng, tally, step_tally):
     kiosk, arguments, is_attachable = Kiosk(), [], True
-    for number, storage in enumerate(["system"] + rng.sample(ALLOWED["read"] * 2, 4)):
+    for number, storage in enumerate([rng.root] + rng.sample(ALLOWED["read"] * 2, 4)):
         staged, point = f"area{number}", "/"
         stage(rng, staged)
         if number == 0:
@@ -439,6 +453,8 @@ def compare_needs(kiosk, needs, run, tally):
     tally["null device"] += run.stdout.count("-> /dev/null (null device)")
     tally["thrown away"] += run.stdout.count("what's written is thrown away")
     tally["other device"] += run.stdout.count("this is a device, a pipe or a socket")
+    tally["in /dev"] += run.stdout.count("Linux keeps its devices here")
+    tally["shared memory"] += len(re.findall(r"^ok +(?:erase|write) .* -> /dev/shm", run.stdout, re.M))
 
 
 def compare_seed(seed):
@@ -463,7 +479,7 @@ except OSError as error:
 compare_limits()
 
 with multiprocessing.get_context("fork").Pool(4) as pool:
-    tallies = list(pool.imap(compare_seed, range(KIOSKS + KIOSKS_WITH_DEVICES)))
+    tallies = list(pool.imap(compare_seed, range(KIOSKS + KIOSKS_WITH_DEVICES + KIOSKS_WITH_WRITABLE_ROOTS)))
 tally, step_tally = (sum(each, Counter()) for each in zip(*tallies))
 
 # The kiosks have to be varied enough to mean something.
@@ -471,6 +487,7 @@ print(sorted(tally.items()), sorted(step_tally.items()), sep="\n")
 assert tally["hidden"] > 100 and tally["can't attach"] > 5
 assert tally["lost"] > 100 and tally["left behind"] > 20
 assert all(it[end] > 20 for it in [tally, step_tally] for end in ["null device", "thrown away", "other device"])
+assert all(it[end] > 20 for it in [tally, step_tally] for end in ["in /dev", "shared memory"])
 assert all(tally[f"{kind} ok"] > 50 and tally[f"{kind} fails ['restart']"] > 0 for kind in ALLOWED)
 assert step_tally["wiped link"] > 50 and step_tally["made links"] > 100 and step_tally["lost"] > 100
 for action in ["folder", "file", "link", "copy"]:
