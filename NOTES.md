@@ -1,11 +1,7 @@
 # Notes
 
 ## Open questions
-- May `survive` pass by way of the null device? The ticket on /dev/null says that a path which ends
-  there meets its need, and that a link to it never fails a folder's need. But what's written there
-  can't be found again, so rule 3 is kept: `survive` fails for such a path, and for a folder that has
-  such a link. If a silenced log shouldn't fail its folder, a need would have to say that it's
-  meant, since it looks just like receipts that are linked there by mistake.
+None.
 
 ## Rules that must always hold
 1. A path leads where it would on the running kiosk. Absolute links and parent steps stay inside the
@@ -28,6 +24,7 @@
 13. Only /dev/null can be the null device. A write to any other device, pipe or socket fails, even
     one that's named null or was copied from it.
 14. The null device doesn't change the answer for a need whose path and folder never reach /dev/null.
+15. No write passes in /dev, except at the null device or in scratch space at /dev/shm.
 
 ## Other rules
 - Owners and modes are ignored, so a write fails only for where its path leads.
@@ -40,8 +37,11 @@
 - Whether there's a null device is settled after the last area is attached and before the first step.
   So a /dev that only a step makes has none, and nor does the route of an area that can't be attached.
 - The null device isn't storage, so `erase` may end there even if /dev is in a persistent area.
-- The null device itself fails no folder that it's in, even for `survive`, since no write has been
-  turned aside to it.
+- Rule 15 goes by where a path ends. A path may pass through /dev, and even make a folder there, on
+  its way to somewhere else. If /dev is a link, what it leads to is judged like any other place.
+- A path that's blocked in /dev keeps that reason. If a need's folder has /dev in it, /dev is named
+  without its contents.
+- Each place in /dev/shm goes by its own area, so scratch space that's attached further down counts.
 - Rules 7 and 9 hold on the way to the null device too. A link to it that a restart wipes fails `read`
   of its folder, and `erase` fails if its `mkdir` leaves a folder in persistent storage.
 - A `copy` of /dev makes an ordinary device named null, which counts for the needs of the folder that

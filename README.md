@@ -82,7 +82,10 @@ Each line has a need and an absolute path. Words are quoted as in a shell, and `
 - `erase` also fails at any start at which its `mkdir` makes a folder in persistent storage, as in
   `erase /data/ABC123/../../tmp/scan mkdir`. Passing through a folder that's already there is fine.
 - A write to a device, a named pipe or a socket that's staged or copied fails, except as "The null
-  device" says. The survey doesn't know of the other devices that Linux provides at run time.
+  device" says.
+- Linux adds its own devices to /dev at run time. So `survive`, `erase` and `write` fail if the path,
+  or anything inside its folder, ends at /dev or anywhere in it, whatever is there. The exceptions
+  are the null device, and /dev/shm with all that's inside it, where that's scratch space.
 - A write follows a link in its last name, since a need doesn't say how the application saves. An
   application that saves by renaming replaces the link instead, so its file's folder should have a
   need too.
@@ -100,7 +103,6 @@ null device.
   It's shown as in `ok    write /data/debug.log -> /dev/null (null device)`.
 - It fails `survive`, since what's written is thrown away.
 - A link to it is judged in the same way inside a need's folder, so it fails `survive` of that folder.
-  The device itself fails no folder.
 - It isn't a folder, so a path that goes on past it, or ends in `/`, fails.
 - To a startup step it's a device like any other, and a copy of it isn't the null device.
 
@@ -136,8 +138,8 @@ is met and what a step does (src/meaning.stet), which call none of the program's
 read into memory.
 
 The kiosk in these rules has only what's staged, what the steps make, and the null device. Anything
-else that Linux provides in /dev, /proc, /sys or /run is unknown to it. So `erase /dev/sda` passes as
-a new file if /dev is empty scratch space, though the real kiosk may have a disk there.
+else that Linux provides in /dev, /proc, /sys or /run is unknown to it. So `survive /proc/x mkdir` passes
+if the root is persistent and nothing is attached there.
 
 Proved, for every kiosk, path, step and need:
 - **Routes.** A path ends where the model says, at the start that was asked for. So an absolute link
@@ -153,9 +155,12 @@ Proved, for every kiosk, path, step and need:
 - **Folders.** These hold for every path that goes down from the folder, whatever links it meets,
   unless the path has `..` in it or makes further folders as it goes.
   - If the folder passes `erase`, the path fails, lands in scratch space or ends at the null device.
-  - If it passes `survive`, the path fails or lands in persistent storage. The one exception is the
-    null device's own entry, if going down from the folder reaches a persistent /dev.
+  - If it passes `survive`, the path fails or lands in persistent storage.
+  - If it passes either of those or `write`, the path lands in /dev only at the null device or in
+    scratch space at /dev/shm. It can still make the name /dev itself, if the kiosk has none.
   - If it passes `read`, whatever the path opens at the first start, it also opens after a restart.
+- **Devices.** No write passes if its path ends in /dev, except at the null device or in scratch
+  space at /dev/shm.
 - **The null device** is provided just when its section says, and no step makes one or takes it away.
   A `survive` path that ends there never passes, and nor does a write to any other device, pipe or
   socket that's staged or copied.
@@ -190,11 +195,11 @@ The compiler checks that only main and the reader of staged folders do any input
 they change no file. At run time, the program can only read what its command line names.
 
 Only tested:
-- That the model is what Linux does. test/kernel.py makes the writes for real in 600 random kiosks,
+- That the model is what Linux does. test/kernel.py makes the writes for real in 800 random kiosks,
   before and after it runs random steps in them. It compares the steps that fail, and the verdicts,
   landing places, lost entries and hidden files, with the kernel's. It also tries both sides of the
-  limits on links, names and paths. Named pipes stand in for devices, and it applies the null
-  device's rules itself. It's skipped on a kernel older than 5.6.
+  limits on links, names and paths. Named pipes stand in for devices, and it applies the
+  rules on /dev itself. It's skipped on a kernel older than 5.6.
 - Reading the staged folders, the steps, the needs and the command line, attaching each option's
   folder in order as the right kind of area, and then providing the null device and running the
   file's steps in order on the kiosk whose needs are checked.

@@ -23,10 +23,8 @@ pub proof fn nothing_leaks_from_a_folder(kiosk: Kiosk, need: Need, start: Start,
     model.storage(kiosk, write.place) == :persistent
   }
 
-  // What has to survive is thrown away only if its own last name is the null device's.
-  claim if need.kind == :survive and meaning.ends_at_null_device(kiosk, write) {
-    names.size > 0 and names[names.size - 1] == "null"
-  }
+  // What has to survive is never thrown away.
+  claim if need.kind == :survive { not meaning.ends_at_null_device(kiosk, write) }
 
   // Nor does a write land where Linux may have a device. If there's no /dev, it can make that name.
   claim if need.kind != :read and write.end is not :blocked(_) {

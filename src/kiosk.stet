@@ -23,6 +23,7 @@ fn Area.entry_at(self, below: [Text], start: Start) -> Entry? {
 
 const dev: Place = ["dev"]
 const dev_null: Place = ["dev", "null"]
+const dev_shm: Place = ["dev", "shm"]
 
 // The attachments are in the order in which they're made. `made` has what the startup steps make,
 // and any null device, by its place in the kiosk, and is the same for every start. It's kept apart
@@ -85,6 +86,14 @@ pub fn Kiosk.is_null_device(self, place: [Text]) -> Bool {
   }
 
   @has_null_device and place == dev_null
+}
+
+// Linux puts its devices in /dev as it runs, so what's staged doesn't say what a name there is. But
+// scratch space at /dev/shm is for ordinary files.
+pub fn Kiosk.is_among_devices(self, place: [Text]) -> Bool {
+  claim result == model.is_among_devices(self, place)
+
+  place.starts_with(dev) and not (place.starts_with(dev_shm) and @storage_at(place) == :scratch)
 }
 
 // Makes an entry at every start that lacks it.

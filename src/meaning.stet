@@ -38,12 +38,16 @@ pub spec fn landing(kiosk: Kiosk, need: Need, start: Start) -> Walk {
 pub spec fn suits(kiosk: Kiosk, kind: Kind, walk: Walk) -> Bool {
   if kind == :read { return walk.end is :found(_) }
   if ends_at_null_device(kiosk, walk) { return kind != :survive }
-  walk.end is :vacant | :found(:file) | :found(:folder)
-    and allows(kind, model.storage(kiosk, walk.place))
+  walk.end is :vacant | :found(:file) | :found(:folder) and place_suits(kiosk, kind, walk.place)
 }
 
 pub spec fn ends_at_null_device(kiosk: Kiosk, walk: Walk) -> Bool {
   walk.end == :found(:special) and model.is_null_device(kiosk, walk.place)
+}
+
+pub spec fn place_suits(kiosk: Kiosk, kind: Kind, place: [Name]) -> Bool {
+  allows(kind, model.storage(kiosk, place))
+    and (kind == :read or not model.is_among_devices(kiosk, place))
 }
 
 pub spec fn allows(kind: Kind, storage: Storage) -> Bool {
@@ -91,8 +95,7 @@ pub spec fn entry_suits(
   match model.entry(kiosk, start, folder + [name]) {
     // A folder that's read mustn't lose anything that it had at the first start.
     none => kind != :read or model.entry(kiosk, :first, folder + [name]) is none
-    some(:file) => allows(kind, model.storage(kiosk, folder + [name]))
-    some(:special) if model.is_null_device(kiosk, folder + [name]) => true
+    some(:file) => place_suits(kiosk, kind, folder + [name])
     some(_) => suits(kiosk, kind, opened(kiosk, start, folder, name))
   }
 }

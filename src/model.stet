@@ -48,6 +48,12 @@ pub spec fn is_null_device(kiosk: Kiosk, place: [Name]) -> Bool {
   kiosk.has_null_device and place == dev_null()
 }
 
+// Linux may provide a device of its own here, whatever is staged.
+pub spec fn is_among_devices(kiosk: Kiosk, place: [Name]) -> Bool {
+  is_within(place, ["dev"])
+    and not (is_within(place, ["dev", "shm"]) and storage(kiosk, place) == :scratch)
+}
+
 // A step made what's at this place, or it's the null device.
 pub spec fn is_made(kiosk: Kiosk, place: [Name]) -> Bool {
   place.size > 0 and staged(kiosk.made, place[..place.size - 1], place[place.size - 1]) is not none

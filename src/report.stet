@@ -66,6 +66,7 @@ fn reason(fault: Fault) -> Text {
     :missing => "there's nothing to read"
     :is_folder => "this is a folder, not a file (a path for a folder ends in /)"
     :special => "this is a device, a pipe or a socket, so a write could go anywhere"
+    :among_devices => "Linux keeps its devices here, so a write could go anywhere"
     :read_only => "the write fails, because the area is read-only"
     :wiped => "what's written vanishes at restart"
     :discarded => "what's written is thrown away, and has to survive"

@@ -10,9 +10,10 @@ import ./tree { Place }
 
 pub type Fault =
   | blocked(Obstacle)
-  | missing    // There's nothing to read.
-  | is_folder  // The need is for a file.
-  | special    // A device, a pipe or a socket may send what's written anywhere.
+  | missing        // There's nothing to read.
+  | is_folder      // The need is for a file.
+  | special        // A device, a pipe or a socket may send what's written anywhere.
+  | among_devices  // So may any name in /dev, whatever is staged there.
   | read_only
   | wiped
   | discarded  // What's written to the null device can't be found again.
@@ -113,6 +114,7 @@ pub fn check(kiosk: Kiosk, need: Need) -> List<Finding> {
 // The spec's words for each need.
 spec fn meets(kiosk: Kiosk, kind: Kind, route: Route) -> Bool {
   can_write = route.end is :vacant | :found(:file) | :found(:folder)
+    and not model.is_among_devices(kiosk, route.place)
   is_discarded = route.end == :found(:special) and model.is_null_device(kiosk, route.place)
   storage = kiosk.storage_at(route.place)
   match kind {
@@ -125,6 +127,9 @@ spec fn meets(kiosk: Kiosk, kind: Kind, route: Route) -> Bool {
 
 pub fn route_of(kiosk: Kiosk, need: Need, start: Start) -> Route {
   claim model.agrees(result, meaning.landing(kiosk, need, start))
+  claim if not need.makes_folders and result.end is :found(entry) {
+    model.entry(kiosk, start, result.place) == entry
+  }
 
   routes.follow(kiosk, start, need.path, need.makes_folders)
 }
@@ -154,7 +159,7 @@ fn check_made(kiosk: Kiosk, need: Need, start: Start) -> List<Finding> {
 // A folder's need holds for all that can be reached by going down from it, since a link or an
 // attachment point inside it can take a write to another area.
 fn check_contents(kiosk: Kiosk, kind: Kind, start: Start, top: Place) -> List<Finding> {
-  proved require meaning.allows(kind, model.storage(kiosk, top))
+  proved require meaning.place_suits(kiosk, kind, top)
   claim result.is_empty() == meaning.holds_throughout(kiosk, kind, start, top)
   claim terminates
 
@@ -169,8 +174,9 @@ fn check_contents(kiosk: Kiosk, kind: Kind, start: Start, top: Place) -> List<Fi
     proof opening_counts(model.listings(kiosk), reached, pending, folder)
     if kind == :read and start == :restart { findings.append(losses_in(kiosk, folder)) }
 
-    // A file is always in the same area as its folder.
-    names = kiosk.names_in(folder, start, skips_files: true)
+    // A file can be written if its folder can, unless it's the root's file named dev.
+    checks_files = kind != :read and folder.is_empty()
+    names = kiosk.names_in(folder, start, skips_files: not checks_files)
     spec unopened = unopened_count(model.listings(kiosk), reached, pending)
     for at, name in names {
       invariant reached == seen.keys()
@@ -184,13 +190,15 @@ fn check_contents(kiosk: Kiosk, kind: Kind, start: Start, top: Place) -> List<Fi
         every done in names[..at] { is_cleared(kiosk, kind, start, reached, folder, done) }
       }
 
-      route = routes.follow_from(kiosk, start, folder, name)
-      if fault_of(kiosk, kind, route) is some(fault) {
-        via = (copy folder) + [name]
-        if kiosk.is_null_device(via) { continue }  // Unlike a link to it, it turns no write aside.
+      route = if checks_files and kiosk.entry_at([name], start) == :file {
+        Route { hops: [], made: [], place: [name], end: :found(:file) }
+      } else {
+        routes.follow_from(kiosk, start, folder, name)
+      }
 
+      if fault_of(kiosk, kind, route) is some(fault) {
         proof fault_is_real(kiosk, kind, start, top, folder, name)
-        findings.push(Finding { start, route, fault, via })
+        findings.push(Finding { start, route, fault, via: (copy folder) + [name] })
       } else if route.end == :found(:folder) and not seen.has(route.place) {
         proof subfolder_is_inside(kiosk, start, top, folder, name, route.place)
         proof reaching_counts(model.listings(kiosk), reached, pending, route.place)
@@ -248,14 +256,16 @@ fn fault_of(kiosk: Kiosk, kind: Kind, route: Route) -> Fault? {
       if kind == :survive { :discarded } else { none }
     }
     :found(:special) if kind != :read => :special
-    :vacant | :found(_) => storage_fault(kind, kiosk.storage_at(route.place))
+    :vacant | :found(_) =>
+      place_fault(kind, kiosk.storage_at(route.place), kiosk.is_among_devices(route.place))
   }
 }
 
-table storage_fault(kind: Kind, storage: Storage) -> Fault? {
-  :read    | _           => none
-  _        | :system     => :read_only
-  :survive | :scratch    => :wiped
-  :erase   | :persistent => :kept
-  _        | _           => none
+table place_fault(kind: Kind, storage: Storage, is_among_devices: Bool) -> Fault? {
+  :read    | _           | _     => none
+  _        | :system     | _     => :read_only
+  :survive | :scratch    | _     => :wiped
+  :erase   | :persistent | _     => :kept
+  _        | _           | true  => :among_devices
+  _        | _           | false => none
 }

@@ -10,6 +10,8 @@ fn faults(kiosk: Kiosk, line: Str) -> (List<Fault>, List<Fault>) {
   )
 }
 
+const in_dev: (List<Fault>, List<Fault>) = ([:among_devices], [:among_devices])
+
 test "each need against each kind of storage" {
   kiosk = sample(system: ["a"], data: ["a"], scratch: ["a"])
   expect faults(kiosk, "survive /a") == ([:read_only], [:read_only])
@@ -148,10 +150,11 @@ test "a write to any other device fails" {
   expect faults(kiosk, "write {path}") == ([:special], [:special])
 }
 
-test "the null device doesn't fail the folder that it's in" {
-  expect faults(with_dev(:scratch), each("erase /dev/", "write /dev/", "read /")) == ([], [])
+test "the folder that has the null device can be read, but not written" {
+  expect faults(with_dev(:scratch), "read /") == ([], [])
   expect faults(with_dev(:scratch, ["null|"]), "read /dev/") == ([], [])
-  expect faults(with_dev(:persistent), "survive /dev/") == ([], [])
+  expect faults(with_dev(:scratch), each("erase /dev/", "write /dev/")) == in_dev
+  expect faults(with_dev(:persistent), "survive /dev/") == in_dev
   expect faults(with_dev(:system), "write /dev/") == ([:read_only], [:read_only])
 }
 
@@ -159,8 +162,7 @@ test "a link to the null device fails its folder only if that has to survive" {
   kiosk = with_null_device(data: ["app/log -> /dev/null"], scratch: ["log -> /data/app/log"])
   expect faults(kiosk, each("write /data/", "read /data/", "erase /tmp/")) == ([], [])
   expect faults(kiosk, "survive /data/") == ([:discarded], [:discarded])
-  expect faults(with_dev(:persistent, ["log -> null"]), "survive /dev/")
-    == ([:discarded], [:discarded])
+  expect faults(with_dev(:persistent, ["log -> null"]), "survive /dev/") == in_dev
 }
 
 test "a link that goes on past the null device fails its folder" {
@@ -175,4 +177,31 @@ test "a link to the null device can still be lost at restart" {
 test "erase can't leave a folder in persistent storage on its way to the null device" {
   expect faults(with_null_device(), "erase /data/ABC123/../../dev/null mkdir")
     == ([:folder_kept], [:folder_kept])
+}
+
+test "a write fails at /dev whatever is there, and so does the folder that has it" {
+  (item, path) = each(("dev", "/dev"), ("dev/", "/dev"), ("dev/a/b", "/dev/a/b"))
+  kiosk = Kiosk(area(:persistent, [item]))
+  expect faults(kiosk, "{each("survive", "write")} {each(path, "/")}") == in_dev
+  expect faults(kiosk, "read /") == ([], [])
+}
+
+test "a write fails at /dev even if it's missing, but the root then passes" {
+  kiosk = Kiosk(area(:scratch, []))
+  expect faults(kiosk, each("erase /dev", "erase /dev/ mkdir", "erase /dev/sda mkdir")) == in_dev
+  expect faults(kiosk, each("erase /", "erase /dev/shm/a mkdir")) == ([], [])
+}
+
+test "a wrong area or a staged device keeps its own reason in /dev" {
+  expect faults(with_dev(:persistent), "erase /dev/sda") == ([:kept], [:kept])
+  expect faults(with_dev(:scratch, ["sda|"]), "erase /dev/sda") == ([:special], [:among_devices])
+}
+
+test "/dev/shm is written like any other place only where it's scratch space" {
+  var kiosk = with_dev(:persistent, ["shm/job/", "shm2/"])
+  kiosk.attach(place("/dev/shm/job"), area(:scratch, ["log -> ../../stdout"]))
+  kiosk.attach(place("/dev/shm2"), area(:scratch, []))
+  expect faults(kiosk, each("write /dev/shm/", "write /dev/shm/a", "write /dev/shm2/a")) == in_dev
+  expect faults(kiosk, "erase /dev/shm/job/a") == ([], [])
+  expect faults(kiosk, "write /dev/shm/job/") == ([:among_devices], [])
 }

@@ -137,8 +137,6 @@ class Kiosk:
         seen.add(folder)
         for name in os.listdir(start + folder):
             path = os.path.join(folder, name)
-            if path == self.null_device:
-                continue
             is_folder = land(start, path, FOLDER) is not None
             place = self.meet(start, kind, path, is_folder)
             if not place:

@@ -14,7 +14,7 @@ spec fn is_on_course(
 ) -> Bool {
   reached.has(top)
     and every folder in open {
-      is_inside(kiosk, start, top, folder) and meaning.allows(kind, model.storage(kiosk, folder))
+      is_inside(kiosk, start, top, folder) and meaning.place_suits(kiosk, kind, folder)
     }
     and if is_clean {
       every folder in reached {

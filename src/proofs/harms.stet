@@ -106,9 +106,10 @@ proof fn walk_stays_allowed(
   claim landed.end is :blocked(_)
     or meaning.allows(kind, model.storage(kiosk, landed.place))
     or (kind != :survive and meaning.ends_at_null_device(kiosk, landed))
-  claim if kind == :survive and meaning.ends_at_null_device(kiosk, landed) {
-    rest.size > 0 and rest[rest.size - 1] == "null"
-  }
+  claim landed.end is :blocked(_)
+    or meaning.place_suits(kiosk, kind, landed.place)
+    or (kind != :survive and meaning.ends_at_null_device(kiosk, landed))
+    or (landed.place == ["dev"] and landed.end == :vacant)
 
   if probe.names.size > 0 {
     next = model.step(kiosk, start, false, walk)
@@ -124,20 +125,13 @@ proof fn walk_stays_allowed(
     prove goes_down(rest[1..])
     if name == "" or name == "." {
       walk_stays_allowed(kiosk, kind, start, top, descent, walk, next_probe, rest[1..])
-    } else if model.size_on_disk(name) > 255
-        or model.entry(kiosk, start, walk.place + [name]) is none | some(:file)
-        or model.is_null_device(kiosk, walk.place + [name]) {} else {
-      parts_one(name, '/')
-      entry_was_checked(
-        kiosk,
-        kind,
-        start,
-        top,
-        meaning.Descent { names: descent },
-        walk.place,
-        name,
-      )
-      walk_stays_allowed(kiosk, kind, start, top, descent + [name], walk, next_probe, rest[1..])
+    } else if model.size_on_disk(name) <= 255 {
+      path = meaning.Descent { names: descent }
+      entry_was_checked(kiosk, kind, start, top, path, walk.place, name)
+      if model.entry(kiosk, start, walk.place + [name]) is not none | some(:file) {
+        parts_one(name, '/')
+        walk_stays_allowed(kiosk, kind, start, top, descent + [name], walk, next_probe, rest[1..])
+      }
     }
   }
 }
