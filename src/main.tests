@@ -752,3 +752,64 @@ test "a write fails at a file in /dev, and at /dev inside a need's folder" with 
     expect run_survey(stated, "--persistent root /") == CommandResult { exit_code: 1, stdout }
   })
 }
+
+const only_new = "what was staged here is wiped, and a step only makes a new file"
+
+test "a file that's staged in scratch space is lost even if a step makes its name" with scenarios {
+  paths = [
+    "system/data/.keep",
+    "system/run/.keep",
+    "system/usr/share/profile/Bookmarks",
+    "system/usr/share/profile/Preferences",
+    "data/spool/old.log",
+    "run/app/airports.db",
+    "run/app/fares.db",
+    "run/app/zones.db",
+    "run/profile/Preferences",
+  ]
+
+  with_files(paths, () => {
+    contents = """
+      file /run/app/fares.db
+      copy /run/profile /usr/share/profile
+      link /data/app/fares /run/app/fares.db
+
+      """
+    stated = """
+      read /run/app/fares.db
+      read /run/app/
+      read /data/app/
+      read /run/profile/Preferences
+      read /run/profile/Bookmarks
+      erase /run/app/fares.db
+
+      """
+    stdout = """
+      FAIL  read /run/app/fares.db
+            after a restart: {only_new}
+              ends at /run/app/fares.db (scratch)
+      FAIL  read /run/app/
+            after a restart, through /run/app/airports.db: there's nothing to read
+              ends at /run/app/airports.db (scratch)
+            after a restart, through /run/app/fares.db: {only_new}
+              ends at /run/app/fares.db (scratch)
+            after a restart, through /run/app/zones.db: there's nothing to read
+              ends at /run/app/zones.db (scratch)
+      FAIL  read /data/app/
+            after a restart, through /data/app/fares: {only_new}
+              link /data/app/fares (persistent, made by steps:3) -> /run/app/fares.db
+              ends at /run/app/fares.db (scratch)
+      FAIL  read /run/profile/Preferences
+            after a restart: {only_new}
+              ends at /run/profile/Preferences (scratch)
+      ok    read /run/profile/Bookmarks -> /run/profile/Bookmarks (scratch)
+      ok    erase /run/app/fares.db -> /run/app/fares.db (scratch)
+
+      {hidden_in_run}
+
+      6 needs, 4 failed, 2 hidden entries
+
+      """
+    expect run_startup(contents, stated) == CommandResult { exit_code: 1, stdout }
+  })
+}
