@@ -39,6 +39,17 @@ pub proof fn nothing_leaks_from_a_folder(kiosk: Kiosk, need: Need, start: Start,
   walk_stays_allowed(kiosk, need.kind, start, top.place, [], Walk { ..probe, names }, probe, names)
 }
 
+// A path that passes `read` never opens a file that's staged in scratch space, at either start,
+// whatever the steps make.
+pub proof fn nothing_read_is_wiped(kiosk: Kiosk, need: Need, start: Start) {
+  require need.kind == :read, not need.makes_folders, meaning.is_met(kiosk, need)
+
+  spec opened = meaning.landing(kiosk, need, start)
+  claim if opened.end == :found(:file) { not model.is_wiped_file(kiosk, opened.place) }
+
+  first_start_walks_alike(kiosk, Walk { place: [], names: need.path.parts('/') })
+}
+
 // If a folder passes `read`, every path that opens something by going down from it at the first
 // start opens the same thing after a restart, whatever links it meets.
 pub proof fn nothing_vanishes_from_a_folder(kiosk: Kiosk, need: Need, names: [Name]) {
@@ -51,6 +62,9 @@ pub proof fn nothing_vanishes_from_a_folder(kiosk: Kiosk, need: Need, names: [Na
   spec opened = model.finish(kiosk, :first, false, walk)
   claim meaning.landing(kiosk, need, :restart) == top
   claim if opened.end is :found(_) { model.finish(kiosk, :restart, false, walk) == opened }
+
+  // That's never just a new file with the name of one that was staged in scratch space.
+  claim if opened.end == :found(:file) { not model.is_wiped_file(kiosk, opened.place) }
 
   first_start_walks_alike(kiosk, Walk { place: [], names: need.path.parts('/') })
   walk_loses_nothing(kiosk, top.place, [], walk, Walk { place: top.place, names: [] }, names)

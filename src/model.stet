@@ -59,6 +59,15 @@ pub spec fn is_made(kiosk: Kiosk, place: [Name]) -> Bool {
   place.size > 0 and staged(kiosk.made, place[..place.size - 1], place[place.size - 1]) is not none
 }
 
+// A file is staged at this place in scratch space, so a restart wipes what it holds.
+pub spec fn is_wiped_file(kiosk: Kiosk, place: [Name]) -> Bool {
+  attachment = kiosk.attachments[holder(kiosk, place)]
+  if attachment.area.storage != :scratch or place.size == attachment.point.size { return false }
+
+  last = place.size - 1
+  staged(attachment.area.tree, place[attachment.point.size..last], place[last]) == :file
+}
+
 // The entry is at this place already, or the place is free and can be written.
 pub spec fn can_have(kiosk: Kiosk, start: Start, place: [Name], wanted: Entry) -> Bool {
   if entry(kiosk, start, place) is some(present) { return present == wanted }

@@ -54,7 +54,16 @@ def entry_at(path):
 
 
 def copy_leaf(source, path):
-    (os.mkfifo if entry_at(source) == "device" else os.mknod)(path)
+    if entry_at(source) == "device":
+        os.mkfifo(path)
+    else:
+        shutil.copyfile(source, path)
+
+
+def is_emptied(place):
+    """Only staged files have contents here, so this tells one from a new file with its name."""
+    is_file = all(entry_at(start + place) == "file" for start in STARTS)
+    return is_file and os.path.getsize("first" + place) > os.path.getsize("restart" + place)
 
 
 def entries_below(top):
@@ -131,7 +140,9 @@ class Kiosk:
     def meet(self, start, kind, path, is_folder):
         """Like `use`, with the rules that hold for a need but not for a step."""
         place = self.use(start, kind, path, is_folder)
-        return None if place and kind != "read" and self.may_be_device(place) else place
+        if kind == "read":
+            return None if place and start == "restart" and is_emptied(place) else place
+        return None if place and self.may_be_device(place) else place
 
     def contents_pass(self, start, kind, folder, seen):
         seen.add(folder)
@@ -152,7 +163,8 @@ class Kiosk:
             seen.add(folder)
             for name in os.listdir("first" + folder):
                 entry = os.path.join(folder, name)
-                lost += self.lost_entries(entry, seen) if os.path.lexists("restart" + entry) else [entry]
+                is_kept = os.path.lexists("restart" + entry) and not is_emptied(entry)
+                lost += self.lost_entries(entry, seen) if is_kept else [entry]
         return lost
 
     def losses(self, kind, path):
@@ -288,7 +300,8 @@ def stage(rng, folder, depth=0):
         elif roll < 0.8 - 0.2 * depth:
             os.symlink(rng.choice(["", "/"]) + random_path(rng), path)
         elif roll < 0.9 - 0.2 * depth:
-            open(path, "w").close()
+            with open(path, "w") as file:
+                file.write("staged")
 
 
 def blocks(report):
@@ -296,7 +309,8 @@ def blocks(report):
 
 
 def reported_losses(block):
-    return re.findall(r"after a restart, through (\S+): there's nothing to read\n +ends at \1 ", block)
+    reasons = "there's nothing to read|what was staged here is wiped.*"
+    return re.findall(rf"after a restart, through (\S+): (?:{reasons})\n +ends at \1 ", block)
 
 
 def reported_verdicts(report):
@@ -393,6 +407,7 @@ def compare_steps(rng, kiosk, arguments, tally):
     needs = random_needs(rng, kiosk, NEEDS_AFTER_STEPS) + [("read", point + "/", False) for point in kiosk.areas]
     run = survey(arguments, needs)
     compare_needs(kiosk, needs, run, tally)
+    tally["new file"] += run.stdout.count("a step only makes a new file")
     tally["made links"] += run.stdout.count(", made by steps:")
 
 
@@ -488,6 +503,7 @@ assert all(it[end] > 20 for it in [tally, step_tally] for end in ["null device",
 assert all(it[end] > 20 for it in [tally, step_tally] for end in ["in /dev", "shared memory"])
 assert all(tally[f"{kind} ok"] > 50 and tally[f"{kind} fails ['restart']"] > 0 for kind in ALLOWED)
 assert step_tally["wiped link"] > 50 and step_tally["made links"] > 100 and step_tally["lost"] > 100
+assert step_tally["new file"] > 20
 for action in ["folder", "file", "link", "copy"]:
     assert step_tally[f"{action} ok"] > 50
     assert all(step_tally[f"{action} fails {starts}"] > 0 for starts in [["first"], ["restart"], STARTS])
