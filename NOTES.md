@@ -10,7 +10,7 @@ None.
 3. A path that has to survive never passes if its write fails, is wiped, or can't be found by the
    same path after a restart.
 4. Nothing that's staged in scratch space is there after a restart, unless a startup step makes it
-   again.
+   again. Even then, a file is only a new one of that name.
 5. Every file beneath an attachment point is listed as hidden, and no path leads to one.
 6. The survey always ends, whatever loops the links make, and changes nothing on the build computer.
 7. If a folder passes `read`, everything that can be opened by going down from it at the first start
@@ -25,6 +25,7 @@ None.
     one that's named null or was copied from it.
 14. The null device doesn't change the answer for a need whose path and folder never reach /dev/null.
 15. No write passes in /dev, except at the null device or in scratch space at /dev/shm.
+16. `read` never passes by way of a file that's staged in scratch space.
 
 ## Other rules
 - Owners and modes are ignored, so a write fails only for where its path leads.
@@ -58,6 +59,8 @@ None.
   there when its path is followed after the restart.
 - An entry inside a need's folder is followed from its own folder, so the links on the way to that
   folder don't count toward its limit of 40.
+- A device, a named pipe or a socket has no contents, so like a folder or a link it isn't lost if
+  it's made again. A staged file is lost even if it's empty.
 - A lost link is named like a lost folder, without what it led to. If the need's own folder is lost,
   or its path has no final `/`, nothing inside it is named. Name order is that of the names' bytes.
 - A folder that an `erase` need leaves in persistent storage is given as the reason only if nothing

@@ -74,11 +74,14 @@ Each line has a need and an absolute path. Words are quoted as in a shell, and `
 - A path that ends in `/` is a folder, and any other path fails if it leads to one, even for `read`.
 - A folder's need also holds for all that's inside it at each start, so a link or an attachment point
   in there that leads to the wrong storage fails it.
+- `read` fails after a restart for a file that's staged in scratch space, or a link to one, even if a
+  `file` or `copy` step makes its name again. Contents aren't compared, so the cure is not to stage
+  the file there.
 - For `read`, all that's inside the folder at the first start also has to be there after a restart,
-  at any depth, and through links and attachment points. So `read /tmp/` fails if anything is staged
-  in that scratch space that no startup step makes again. Each lost entry is named, in name order
-  within its folder, and a lost folder is named without its contents. The other needs may lose their
-  staged files.
+  at any depth, and through links and attachment points. So `read /tmp/` fails if a file is staged in
+  that scratch space, or anything else that no startup step makes again. Each lost entry is named, in
+  name order within its folder, and a lost folder is named without its contents. The other needs may
+  lose their staged files.
 - `erase` also fails at any start at which its `mkdir` makes a folder in persistent storage, as in
   `erase /data/ABC123/../../tmp/scan mkdir`. Passing through a folder that's already there is fine.
 - A write to a device, a named pipe or a socket that's staged or copied fails, except as "The null
@@ -151,6 +154,7 @@ Proved, for every kiosk, path, step and need:
 - **Verdicts.** A need passes if it's met as "Needs" and "The null device" above say, and only then.
   So an `erase` path that lands in persistent storage, or makes a folder there on the way, never
   passes. A `survive` path that passes lands at the same place in persistent storage at both starts.
+  A `read` path that passes never opens a file that's staged in scratch space, at either start.
   Checking a need always ends, whatever loops links make.
 - **Folders.** These hold for every path that goes down from the folder, whatever links it meets,
   unless the path has `..` in it or makes further folders as it goes.
@@ -158,7 +162,8 @@ Proved, for every kiosk, path, step and need:
   - If it passes `survive`, the path fails or lands in persistent storage.
   - If it passes either of those or `write`, the path lands in /dev only at the null device or in
     scratch space at /dev/shm. It can still make the name /dev itself, if the kiosk has none.
-  - If it passes `read`, whatever the path opens at the first start, it also opens after a restart.
+  - If it passes `read`, whatever the path opens at the first start, it also opens after a restart,
+    and that's never a file that's staged in scratch space.
 - **Devices.** No write passes if its path ends in /dev, except at the null device or in scratch
   space at /dev/shm.
 - **The null device** is provided just when its section says, and no step makes one or takes it away.
@@ -175,8 +180,8 @@ Proved, for every kiosk, path, step and need:
   passes if a link that a step made or copied takes it to persistent storage.
 - **Restarts.** What's staged in scratch space doesn't affect where a path leads after a restart, or
   whether its need is met then, so long as the steps make the same things. There are two exceptions:
-  it can fail `read` of a folder, and a file, a folder or a link that's staged at /dev/null leaves the
-  kiosk with no null device.
+  it can fail `read` of a folder or of a file that's staged there, and a file, a folder or a link
+  that's staged at /dev/null leaves the kiosk with no null device.
 - **Attaching.** An area is attached just when its point leads to a folder after a restart and
   covers no earlier area. It's attached at that folder, which is the same at the first start. A later
   area can still hide a link on the way there.

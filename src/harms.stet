@@ -83,11 +83,15 @@ pub proof fn restart_ignores_scratch(a: Kiosk, b: Kiosk, path: Str, makes_folder
   walks_ignore_scratch(a, b, makes_folders, Walk { place: [], names: path.parts('/') })
 }
 
-// Nor on whether a need is met then, even by all that's inside its folder. But a folder that's read
-// fails for what it loses, so there what's staged in scratch space can hurt, though it never helps.
+// Nor on whether a need is met then, even by all that's inside its folder. But `read` fails for
+// what a folder or a file loses, so there what's staged in scratch space can hurt, though it never
+// helps.
 pub proof fn verdict_ignores_scratch(a: Kiosk, b: Kiosk, need: Need) {
   require differ_only_in_scratch(a, b)
-  claim if need.kind != :read or not need.path.ends_with("/") {
+
+  spec top = meaning.landing(a, need, :restart).place
+  spec is_staged_alike = model.is_wiped_file(a, top) == model.is_wiped_file(b, top)
+  claim if need.kind != :read or (not need.path.ends_with("/") and is_staged_alike) {
     meaning.is_met_at(a, need, :restart) == meaning.is_met_at(b, need, :restart)
   }
 
@@ -97,7 +101,6 @@ pub proof fn verdict_ignores_scratch(a: Kiosk, b: Kiosk, need: Need) {
 
   // The path leads to the same place in both, and what holds inside one folder holds in the other.
   restart_ignores_scratch(a, b, need.path, need.makes_folders)
-  spec top = meaning.landing(a, need, :restart).place
   contents_ignore_scratch(a, b, need.kind, top)
   contents_ignore_scratch(b, a, need.kind, top)
 }

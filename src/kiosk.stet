@@ -145,6 +145,14 @@ pub fn Kiosk.is_attachment_point(self, place: [Text]) -> Bool {
   @attachments.any(attachment => attachment.point == place)
 }
 
+// A file is staged here in scratch space, so any that's here after a restart is a new one.
+pub fn Kiosk.is_wiped_file(self, place: [Text]) -> Bool {
+  claim result == model.is_wiped_file(self, place)
+
+  holder = @attachments[@holder_of(place)]
+  holder.area.storage == :scratch and holder.area.tree.entry_at(place[holder.point.size..]) == :file
+}
+
 // Returns what the running kiosk has at a place. Follows no link.
 pub fn Kiosk.entry_at(self, place: [Text], start: Start) -> Entry? {
   claim result == model.entry(self, start, place)

@@ -19,7 +19,7 @@ pub spec fn is_met_at(kiosk: Kiosk, need: Need, start: Start) -> Bool {
 // The place where the path ends suits the need, and so does all that's inside it.
 pub spec fn ends_well(kiosk: Kiosk, need: Need, start: Start) -> Bool {
   walk = landing(kiosk, need, start)
-  suits(kiosk, need.kind, walk)
+  suits(kiosk, need.kind, start, walk)
     and if walk.end == :found(:folder) {
       need.path.ends_with("/") and holds_throughout(kiosk, need.kind, start, walk.place)
     }
@@ -35,10 +35,16 @@ pub spec fn landing(kiosk: Kiosk, need: Need, start: Start) -> Walk {
   model.landing(kiosk, start, need.path, need.makes_folders)
 }
 
-pub spec fn suits(kiosk: Kiosk, kind: Kind, walk: Walk) -> Bool {
+pub spec fn suits(kiosk: Kiosk, kind: Kind, start: Start, walk: Walk) -> Bool {
+  if walk.end == :found(:file) and misses_contents(kiosk, kind, start, walk.place) { return false }
   if kind == :read { return walk.end is :found(_) }
   if ends_at_null_device(kiosk, walk) { return kind != :survive }
   walk.end is :vacant | :found(:file) | :found(:folder) and place_suits(kiosk, kind, walk.place)
+}
+
+// A step can make a file's name again, but not what was staged in it.
+pub spec fn misses_contents(kiosk: Kiosk, kind: Kind, start: Start, file: [Name]) -> Bool {
+  kind == :read and start == :restart and model.is_wiped_file(kiosk, file)
 }
 
 pub spec fn ends_at_null_device(kiosk: Kiosk, walk: Walk) -> Bool {
@@ -96,7 +102,8 @@ pub spec fn entry_suits(
     // A folder that's read mustn't lose anything that it had at the first start.
     none => kind != :read or model.entry(kiosk, :first, folder + [name]) is none
     some(:file) => place_suits(kiosk, kind, folder + [name])
-    some(_) => suits(kiosk, kind, opened(kiosk, start, folder, name))
+      and not misses_contents(kiosk, kind, start, folder + [name])
+    some(_) => suits(kiosk, kind, start, opened(kiosk, start, folder, name))
   }
 }
 

@@ -64,6 +64,7 @@ fn reason(fault: Fault) -> Text {
   match fault {
     :blocked(obstacle) => obstacle.description
     :missing => "there's nothing to read"
+    :new_file => "what was staged here is wiped, and a step only makes a new file"
     :is_folder => "this is a folder, not a file (a path for a folder ends in /)"
     :special => "this is a device, a pipe or a socket, so a write could go anywhere"
     :among_devices => "Linux keeps its devices here, so a write could go anywhere"

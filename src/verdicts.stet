@@ -11,6 +11,7 @@ import ./tree { Place }
 pub type Fault =
   | blocked(Obstacle)
   | missing        // There's nothing to read.
+  | new_file       // What's read has only the name of the file that was staged.
   | is_folder      // The need is for a file.
   | special        // A device, a pipe or a socket may send what's written anywhere.
   | among_devices  // So may any name in /dev, whatever is staged there.
@@ -32,7 +33,7 @@ pub fn check(kiosk: Kiosk, need: Need) -> List<Finding> {
   claim terminates
 
   claim if result.is_empty() {
-    every start: Start { meets(kiosk, need.kind, route_of(kiosk, need, start)) }
+    every start: Start { meets(kiosk, need.kind, start, route_of(kiosk, need, start)) }
   }
 
   // Passenger data never passes if it would land in persistent storage. The null device is no part
@@ -78,7 +79,9 @@ pub fn check(kiosk: Kiosk, need: Need) -> List<Finding> {
     if is_file and before.place == after.place {
       is_tidy = every start: Start { not meaning.leaves_a_folder(kiosk, need, start) }
       result.is_empty()
-        == (meets(kiosk, need.kind, before) and meets(kiosk, need.kind, after) and is_tidy)
+        == (meets(kiosk, need.kind, :first, before)
+          and meets(kiosk, need.kind, :restart, after)
+          and is_tidy)
     }
   }
 
@@ -112,16 +115,17 @@ pub fn check(kiosk: Kiosk, need: Need) -> List<Finding> {
 }
 
 // The spec's words for each need.
-spec fn meets(kiosk: Kiosk, kind: Kind, route: Route) -> Bool {
+spec fn meets(kiosk: Kiosk, kind: Kind, start: Start, route: Route) -> Bool {
   can_write = route.end is :vacant | :found(:file) | :found(:folder)
     and not model.is_among_devices(kiosk, route.place)
   is_discarded = route.end == :found(:special) and model.is_null_device(kiosk, route.place)
+  is_wiped = route.end == :found(:file) and model.is_wiped_file(kiosk, route.place)
   storage = kiosk.storage_at(route.place)
   match kind {
     :survive => can_write and storage == :persistent
     :erase => (can_write and storage == :scratch) or is_discarded
     :write => (can_write and storage != :system) or is_discarded
-    :read => route.end is :found(_)
+    :read => route.end is :found(_) and not (start == :restart and is_wiped)
   }
 }
 
@@ -138,7 +142,10 @@ fn check_at(kiosk: Kiosk, need: Need, start: Start) -> List<Finding> {
   claim result.is_empty() == meaning.ends_well(kiosk, need, start)
 
   route = route_of(kiosk, need, start)
-  if fault_of(kiosk, need.kind, route) is some(fault) { return [Finding { start, route, fault }] }
+  if fault_of(kiosk, need.kind, start, route) is some(fault) {
+    return [Finding { start, route, fault }]
+  }
+
   if route.end != :found(:folder) { return [] }
   if not need.path.ends_with("/") { return [Finding { start, route, fault: :is_folder }] }
 
@@ -196,7 +203,7 @@ fn check_contents(kiosk: Kiosk, kind: Kind, start: Start, top: Place) -> List<Fi
         routes.follow_from(kiosk, start, folder, name)
       }
 
-      if fault_of(kiosk, kind, route) is some(fault) {
+      if fault_of(kiosk, kind, start, route) is some(fault) {
         proof fault_is_real(kiosk, kind, start, top, folder, name)
         findings.push(Finding { start, route, fault, via: (copy folder) + [name] })
       } else if route.end == :found(:folder) and not seen.has(route.place) {
@@ -227,22 +234,30 @@ fn losses_in(kiosk: Kiosk, folder: Place) -> List<Finding> {
     invariant findings.is_empty() == every done in names[..at] { not is_lost(kiosk, folder, done) }
 
     via = (copy folder) + [name]
-    if kiosk.entry_at(via, :restart) is not none { continue }  // A step makes it again.
+    fault: Fault = match kiosk.entry_at(via, :restart) {
+      none => :missing
+      some(:file) if kiosk.is_wiped_file(via) => :new_file
+      some(_) => continue  // It's made again, or was never staged.
+    }
 
     route = routes.follow_from(kiosk, :restart, folder, name)
-    findings.push(Finding { start: :restart, route, fault: :missing, via })
+    findings.push(Finding { start: :restart, route, fault, via })
   }
 
   findings
 }
 
 spec fn is_lost(kiosk: Kiosk, folder: [Name], name: Name) -> Bool {
-  model.entry(kiosk, :first, folder + [name]) is not none
-    and model.entry(kiosk, :restart, folder + [name]) is none
+  match model.entry(kiosk, :restart, folder + [name]) {
+    none => model.entry(kiosk, :first, folder + [name]) is not none
+    some(entry) => entry == :file and model.is_wiped_file(kiosk, folder + [name])
+  }
 }
 
-fn fault_of(kiosk: Kiosk, kind: Kind, route: Route) -> Fault? {
-  claim if route.end is not :found(:link(_)) { (result is none) == meets(kiosk, kind, route) }
+fn fault_of(kiosk: Kiosk, kind: Kind, start: Start, route: Route) -> Fault? {
+  claim if route.end is not :found(:link(_)) {
+    (result is none) == meets(kiosk, kind, start, route)
+  }
 
   // Passenger data that lands in persistent storage is reported as just that.
   claim if kind == :erase and route.end is :vacant | :found(:file) | :found(:folder) {
@@ -252,6 +267,8 @@ fn fault_of(kiosk: Kiosk, kind: Kind, route: Route) -> Fault? {
   match route.end {
     :blocked(obstacle) => :blocked(obstacle)
     :vacant if kind == :read => :missing
+    :found(:file) if kind == :read and start == :restart and kiosk.is_wiped_file(route.place) =>
+      :new_file
     :found(:special) if kiosk.is_null_device(route.place) => {
       if kind == :survive { :discarded } else { none }
     }

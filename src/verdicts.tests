@@ -117,11 +117,22 @@ test "a lost entry is named even if the need fails in another way" {
   expect lost(kiosk, "read /") == ["/broken", "/tmp/a", "/tmp/loop"]
 }
 
-test "an entry that's made again isn't lost, but what was staged inside it is" {
-  var kiosk = sample(scratch: ["gone", "lock/old.pid", "lock/ready"])
+test "a folder, a link or a device that's made again isn't lost, but every staged file is" {
+  var kiosk = sample(scratch: ["gone", "link -> /data", "lock/old.pid", "lock/ready", "pipe|"])
+  kiosk.make(place("/tmp/link"), :link("/data"), "steps:1")
   kiosk.make(place("/tmp/lock"), :folder, "steps:1")
+  kiosk.make(place("/tmp/lock/new"), :file, "steps:1")
   kiosk.make(place("/tmp/lock/ready"), :file, "steps:1")
-  expect lost(kiosk, "read /tmp/") == ["/tmp/gone", "/tmp/lock/old.pid"]
+  kiosk.make(place("/tmp/pipe"), :special, "steps:1")
+  expect lost(kiosk, "read /tmp/") == ["/tmp/gone", "/tmp/lock/old.pid", "/tmp/lock/ready"]
+}
+
+test "a new file with a staged one's name fails only read, and is named once" {
+  var kiosk = Kiosk(area(:scratch, ["fares.db"]))
+  kiosk.make(place("/fares.db"), :file, "steps:1")
+  path = each("/fares.db", "/")
+  expect faults(kiosk, "read {path}") == ([], [:new_file])
+  expect faults(kiosk, "{each("erase", "write")} {path}") == ([], [])
 }
 
 test "a link that's made can take passenger data to persistent storage" {

@@ -97,7 +97,7 @@ proof fn walk_stays_allowed(
 
   spec probed = model.finish(kiosk, start, false, probe)
 
-  require meaning.suits(kiosk, kind, probed)
+  require meaning.suits(kiosk, kind, start, probed)
   require probed.end != :found(:folder)
     or meaning.descend(kiosk, start, top, descent) == probed.place
   decreases (rest.size, max(40 - walk.link_count, 0), probe.names.size)
@@ -150,13 +150,14 @@ proof fn walk_loses_nothing(
 
   spec probed = model.finish(kiosk, :restart, false, probe)
 
-  require probed.end is :found(_)
+  require meaning.suits(kiosk, :read, :restart, probed)
   require probed.end != :found(:folder)
     or meaning.descend(kiosk, :restart, top, descent) == probed.place
   decreases (rest.size, max(40 - walk.link_count, 0), probe.names.size)
 
   spec opened = model.finish(kiosk, :first, false, walk)
   claim if opened.end is :found(_) { model.finish(kiosk, :restart, false, walk) == opened }
+  claim if opened.end == :found(:file) { not model.is_wiped_file(kiosk, opened.place) }
 
   if probe.names.size > 0 {
     next = model.step(kiosk, :restart, false, walk)
