@@ -398,9 +398,13 @@ test "a step can't make an attachment point" with scenarios {
   })
 }
 
-test "a file with no steps changes nothing" with scenarios {
+test "a file with no steps is refused, before any staged folder is read" with scenarios {
   with_profile(() => {
-    expect run_startup("# None yet\n", "read /run/") == run_survey("read /run/", run_areas)
+    contents = each("", "# Written by the build\n\n", "\u{feff} \t\r\n# link /run/scans /data")
+    no_steps = refusal("steps: the file has no steps")
+    expect run_startup(contents, "erase /run/scans/p.jpg mkdir\n") == no_steps
+    expect run_survey("read /", "--system gone / --startup steps") == no_steps
+    expect run_startup(contents, "") == refusal("needs: the file has no needs")
   })
 }
 
