@@ -116,6 +116,9 @@ fn main() -> u8 {
     }
   }
 
+  // A file of steps that's been read never gives a survey with none.
+  claim before survey(_, planned, _) { planned.size > 0 or steps.parse never called }
+
   options = cli.read<Options>("kiosk-survey", reject_repeats: true) catch e { return cli.report(e) }
   stated = needs.parse(io.read(options.needs.path())) catch e {
     return match e {
