@@ -49,7 +49,8 @@ None.
   it's copied to. Rule 14 takes what the steps make as given.
 - Hidden files are listed, but don't change the exit code.
 - A file of needs that's malformed or has no needs is refused before any staged folder is read. So
-  is a file of steps that's malformed or can't be read, but a mistake in the needs comes first.
+  is a file of steps that's malformed, has no steps or can't be read, but a mistake in the needs
+  comes first.
 - If any staged folder can't be read, there's no report, even if no path goes through it or an area
   can't be attached.
 - Otherwise, if an area can't be attached, only that is reported, since the kiosk wouldn't start as

@@ -45,8 +45,8 @@ Hidden beneath /data:
 ```
 
 It exits with 0 if every need is met, with 1 if one isn't, an area can't be attached or a startup
-step fails, and with 2 if the command line, a need or a step is malformed, the file has no needs, or
-something can't be read or printed. To list only the hidden files, give one need.
+step fails, and with 2 if the command line, a need or a step is malformed, a file of needs or steps
+has none, or something can't be read or printed. To list only the hidden files, give one need.
 
 ## Areas
 
@@ -113,7 +113,8 @@ null device.
 
 `--startup FILE`, given once at most, says what the kiosk makes at each start. The steps run in order
 after the areas are attached, and the needs are judged on the kiosk as they leave it. Nothing is
-really made. Each line is a step, quoted and commented as a need is.
+really made. Each line is a step, quoted and commented as a need is. A file with no steps is refused,
+so leave the option out if there are none.
 
 | Step | Makes |
 |-|-|
@@ -192,6 +193,7 @@ Proved, for every kiosk, path, step and need:
   refused, and not skipped, is only tested.
 - **Targets.** No `link` step that's read from the file has a TARGET of more than 4,095 bytes. That
   such a line is refused, and a shorter one isn't, is only tested.
+- **No steps.** Once a file of steps has been read, no survey is made unless it gave at least one.
 - **The outcome.** Once it has accepted its command line, the program exits with 0 only if it read at
   least one need, and every need that it read is met on the kiosk that it assembled. A pass is worded
   as `ok`, and a failure as `FAIL`.

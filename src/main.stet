@@ -133,6 +133,7 @@ fn main() -> u8 {
     planned = steps.parse(file.text(), io.read(file.path())) catch e {
       return match e {
         lines.BadLine(bad) => refuse(file, bad)
+        steps.NoSteps(_) => complain("{file.text()}: the file has no steps")
         io.Error(cause) => complain("{cause}")
       }
     }

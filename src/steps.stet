@@ -9,6 +9,8 @@ pub type Action = folder | file | link(target: Text) | copy_of(source: Text)
 // `origin` is the file's name and the line, as in steps:2, and is only for reports.
 pub data Step { origin: Text, path: Text, action: Action }
 
+pub data NoSteps {}
+
 pub fn parse(file_name: Str, contents: [u8]) -> List<Step> {
   // Linux could make each link that's read.
   claim if succeeds {
@@ -27,6 +29,9 @@ pub fn parse(file_name: Str, contents: [u8]) -> List<Step> {
 
     if step is some(stated) { steps.push(stated) }
   }
+
+  // The script that writes the file may have failed, and a need can pass for lack of a link.
+  if steps.is_empty() { fail NoSteps {} }
 
   steps
 }

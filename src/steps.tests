@@ -14,7 +14,9 @@ test "either of a copy's paths may end in a slash" {
     == [Step { origin: "steps:1", path: "/a/", action: :copy_of("/b/") }]
 }
 
-test "a file may have no steps" { expect parse("steps", each("", "# None yet\n\n")) == [] }
+test "a file has to have a step" {
+  expect parse("steps", each("", "# None yet\n\n")) fails NoSteps {}
+}
 
 test "a mistake is reported with its line" {
   (line, expected) = each(

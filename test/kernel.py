@@ -383,7 +383,7 @@ def random_step(rng, kiosk, kept):
 
 def compare_steps(rng, kiosk, arguments, tally):
     """Keeps the steps that succeed, and tries each of the others after those that came before it."""
-    kept, arguments = [], [*arguments, "--startup", "steps"]
+    kept, with_steps = [], [*arguments, "--startup", "steps"]
 
     def write_steps(steps):
         with open("steps", "w") as file:
@@ -397,7 +397,7 @@ def compare_steps(rng, kiosk, arguments, tally):
             kept.append(step)
             continue
         write_steps([*kept, step])
-        run = survey(arguments, [("read", "/", False)])
+        run = survey(with_steps, [("read", "/", False)])
         assert run.returncode == 1, (kept, step, run)
         assert run.stdout.startswith(f"FAIL  steps:{len(kept) + 1}: {' '.join(step)}\n"), (kept, step, run)
         assert list(reported_verdicts(run.stdout)) == [failed], (kept, step, failed, run)
@@ -405,7 +405,7 @@ def compare_steps(rng, kiosk, arguments, tally):
 
     write_steps(kept)
     needs = random_needs(rng, kiosk, NEEDS_AFTER_STEPS) + [("read", point + "/", False) for point in kiosk.areas]
-    run = survey(arguments, needs)
+    run = survey(with_steps if kept else arguments, needs)
     compare_needs(kiosk, needs, run, tally)
     tally["new file"] += run.stdout.count("a step only makes a new file")
     tally["made links"] += run.stdout.count(", made by steps:")
