@@ -817,3 +817,33 @@ test "a file that's staged in scratch space is lost even if a step makes its nam
     expect run_startup(contents, stated) == CommandResult { exit_code: 1, stdout }
   })
 }
+
+const invisible_advice =
+  `the line has an invisible character (if it's meant, write an escape such as $'\u00a0')`
+
+test "a need or a step with an invisible character is refused" with scenarios {
+  with_empty_dev(() => {
+    expect run_startup("link /run/scan /data/scan\n", "survive /data/r.db\nerase /run/scan\u{a0}\n")
+      == refusal("needs:2: {invisible_advice}")
+    contents = "folder /run/lock\nlink \"/run/scan\u{200b}\" /data/scan\n"
+    expect run_startup(contents, "erase /run/scan\n") == refusal("steps:2: {invisible_advice}")
+  })
+}
+
+test "an invisible character may be in a comment, escaped, or a byte order mark" with scenarios {
+  with_empty_dev(() => {
+    stated =
+      "\u{feff}# Gate\u{a0}12\nerase $'/run/a\\u00a0b'\nerase /run/lock/café  # pasted\u{a0}\n"
+    stdout = """
+      ok    erase /run/a\u{a0}b -> /run/a\u{a0}b (scratch)
+      ok    erase /run/lock/café -> /run/lock/café (scratch)
+
+      {hidden_in_run}
+
+      2 needs, 0 failed, 2 hidden entries
+
+      """
+    expect run_startup("\u{feff}folder /run/lock  # pasted\u{200b}\n", stated)
+      == CommandResult { exit_code: 0, stdout }
+  })
+}
