@@ -53,3 +53,13 @@ pub fn with_dev(storage: Storage, items: [Str] = []) -> Kiosk {
   kiosk.provide_null_device()
   kiosk
 }
+
+// The characters that a need or a step can't have as themselves.
+pub fn invisible_chars() -> List<Char> {
+  var codes: List<Int> = [0xa0, 0xad, 0x3000, 0xfeff]
+  for (low, high) in [(0x2000, 0x200f), (0x2028, 0x202f), (0x205f, 0x206f)] {
+    for code in low..=high { codes.push(code) }
+  }
+
+  codes.map(code => Char.of(u32(code)) else panic("none is a surrogate"))
+}
