@@ -70,6 +70,8 @@ None.
   4,095 bytes, once its quotes are removed, is malformed.
 - A line of needs or steps ends with LF or CR LF. It's refused if more words follow a lone CR in a
   comment. A comment may have a zero byte.
+- An invisible character is reported before any other mistake in its line, except an invalid escape.
+  A backslash before it doesn't make it an escape. Staged names and the command line may have one.
 - A byte that isn't UTF-8 is written in a need or a step as itself, and `$'\xff'` is refused. The
   private-use characters U+10FE80 to U+10FEFF have to be written as themselves too, since as
   `$'\U…'` they're taken for such bytes.

@@ -71,6 +71,10 @@ Each line has a need and an absolute path. Words are quoted as in a shell, and `
 - A path that has `*` or `?` in it is refused, quoted or not, so give its folder a need instead. Every
   other character, such as `$` or `[`, is taken as written. Comments, staged names, links' targets
   and the command line may have `*` and `?`.
+- A line is refused if, outside its comment, it has an invisible character, quoted or not: U+00A0,
+  U+00AD, U+2000 to U+200F, U+2028 to U+202F, U+205F to U+206F, U+3000 or U+FEFF. For a name that
+  really has one, write an escape, as in `$'/run/a\u00a0b'`. A file may begin with a byte order mark.
+  Any other slip in a path is taken for another name, so `erase /tmp/sca` says nothing of /tmp/scan.
 - A path that ends in `/` is a folder, and any other path fails if it leads to one, even for `read`.
 - A folder's need also holds for all that's inside it at each start, so a link or an attachment point
   in there that leads to the wrong storage fails it.
@@ -210,6 +214,7 @@ Only tested:
 - Reading the staged folders, the steps, the needs and the command line, attaching each option's
   folder in order as the right kind of area, and then providing the null device and running the
   file's steps in order on the kiosk whose needs are checked.
+- That a line with an invisible character outside its comment is refused, and no other line is.
 - That the report prints every need with its own verdict and landing place, and every hidden entry,
   and that the program does exit with 0 when every need is met.
 - Which fault and which start a failure is reported with, the order of a route's links, which step

@@ -4,6 +4,7 @@ import system
 
 pub table Mistake | description: Str {
   bad_quoting     | "a quote or an escape is unfinished or invalid"
+  invisible       | `the line has an invisible character (if it's meant, write it as in $'\u00a0')`
   lone_return     | "a line has to end with LF or CR LF, and not with CR alone"
   unknown_need    | "expected survive, erase, write or read"
   no_path         | "expected a path after the need"
@@ -24,11 +25,12 @@ pub table Mistake | description: Str {
 
 pub data BadLine { number: Int, mistake: Mistake }
 
-// The file needn't be UTF-8.
-pub fn text_of(contents: [u8]) -> Text { system.decode_file_name(contents).trim_prefix("\u{feff}") }
+// The file needn't be UTF-8. Splitting this into lines drops a byte order mark at its start.
+pub fn text_of(contents: [u8]) -> Text { system.decode_file_name(contents) }
 
 // A blank line or a comment has none.
 pub fn words_of(line: Str) -> List<Text> {
+  if has_invisible(line) { fail Mistake.invisible }
   words = split(line) else fail Mistake.bad_quoting
 
   // An editor starts a new line at a lone CR, but a comment runs past it, and could swallow lines.
@@ -37,6 +39,21 @@ pub fn words_of(line: Str) -> List<Text> {
   }
 
   words
+}
+
+// A character is outside the comment if putting another in its place changes the line's words.
+fn has_invisible(line: Str) -> Bool {
+  if not line.chars.any(is_invisible) { return false }
+
+  masked = line.chars.map(char => if is_invisible(char) { "\u{fffd}" } else { "{char}" }).join("")
+
+  // A line has no words until any open quote is closed.
+  ["", "'", "\""].any(closer => split("{line}{closer}") != split("{masked}{closer}"))
+}
+
+// These look like a space or like nothing, so a pasted path that has one names another file.
+fn is_invisible(char: Char) -> Bool {
+  Int(char) is 0xa0 | 0xad | 0x2000..=0x200f | 0x2028..=0x202f | 0x205f..=0x206f | 0x3000 | 0xfeff
 }
 
 fn split(line: Str) -> List<Text>? { shlex.split(line, skip_comments: true) }

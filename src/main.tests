@@ -819,7 +819,7 @@ test "a file that's staged in scratch space is lost even if a step makes its nam
 }
 
 const invisible_advice =
-  `the line has an invisible character (if it's meant, write an escape such as $'\u00a0')`
+  `the line has an invisible character (if it's meant, write it as in $'\u00a0')`
 
 test "a need or a step with an invisible character is refused" with scenarios {
   with_empty_dev(() => {

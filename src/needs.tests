@@ -1,4 +1,5 @@
 import system
+import ./samples { invisible_chars }
 
 test "needs are read in order, past comments and blank lines" {
   expect parse("\u{feff}# Receipts\nsurvive /data/a#1  # kept\r\n\n  erase '/tmp/my scans/' mkdir")
@@ -54,7 +55,12 @@ test "every need is read as it was written, whatever bytes its path has" (lines:
       :crlf => ("", "\r\n")
     }
 
-    contents.append(concat(["{before}{line.kind.name} '", path.replace("'", `'\''`), "'"]))
+    var written = path.replace("'", `'\''`)
+    for char in invisible_chars() {
+      written = written.replace("{char}", "'$'\\u{Int(char).hex(4)}''")
+    }
+
+    contents.append(concat(["{before}{line.kind.name} '", written, "'"]))
     contents.extend(if makes_folders { " mkdir{after}" } else { after })
     expected.push((line.kind, path, makes_folders))
   }
