@@ -1,5 +1,7 @@
 // These tests run the real main on a simulated machine.
-import server/scenarios { CommandResult, run_command, write_file }
+import file_details
+import sim
+import server/scenarios { CommandResult, main_host, run_command, write_file }
 
 const areas = "--system system / --persistent data /data --scratch scratch /tmp"
 
@@ -845,5 +847,71 @@ test "an invisible character may be in a comment, escaped, or a byte order mark"
       """
     expect run_startup("\u{feff}folder /run/lock  # pasted\u{200b}\n", stated)
       == CommandResult { exit_code: 0, stdout }
+  })
+}
+
+fn make_link(at: Path, target: Path) {
+  main_host().edit_disk(disk => {
+    with Fs, Disk, FileInfo, FileControl = edit disk {
+      file_details.make_symlink(target, at) catch e { panic("{e}") }
+    }
+  })
+}
+
+// Renames at once, as `io.rename` can't while it holds the simulated disk.
+fn rename(from: Str, to: Str) {
+  main_host().edit_disk(disk => {
+    with Fs, Disk, FileInfo, FileControl = edit disk {
+      {
+        here = io.Folder.open_to_edit(".")
+        here.with_parent(from, (source, name) => here.with_parent(to, (target, new_name) => {
+          expect FileControl.rename_new_in(source.handle, name, target.handle, new_name) is :done
+        }))
+      } catch e {
+        panic("{e}")
+      }
+    }
+  })
+}
+
+// Surveys the file of needs once for each of the survey's file operations, with `change` made just
+// before that operation and undone afterward.
+fn surveys_during(change: fn(), undo: fn()) -> List<CommandResult> {
+  var results = List<CommandResult>()
+  loop {
+    (result, changed) = sim.pause_at_file_operation(
+      results.size + 1,
+      1m,
+      () => run_command("{areas} needs"),
+      _ => change(),
+    )
+    if changed is none { return results }
+
+    results.push(result)
+    undo()
+  }
+}
+
+fn with_leak(folder: Str, scene: fn()) {
+  paths = [
+    "system/data/.keep",
+    "system/tmp/.keep",
+    "data/.keep",
+    "scratch/a/.keep",
+    "{folder}/.keep",
+  ]
+  with_files(paths, () => {
+    make_link(system.any_path("{folder}/leak"), "/data")
+    write_file("needs", "erase /tmp/")
+    scene()
+  })
+}
+
+test "a folder that's renamed during a survey stops it, and never lets it pass" with scenarios {
+  with_leak("scratch/z", () => {
+    results =
+      surveys_during(() => rename("scratch/z", "scratch/b"), () => rename("scratch/b", "scratch/z"))
+    expect results.count(result => result.exit_code == 0) == 0
+    expect results.has(refusal(`"scratch/z": no such file or folder`))
   })
 }
