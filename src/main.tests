@@ -915,3 +915,53 @@ test "a folder that's renamed during a survey stops it, and never lets it pass" 
     expect results.has(refusal(`"scratch/z": no such file or folder`))
   })
 }
+
+// Each survey has to stop and name the folder, or else be that of the files before or after the
+// move.
+fn expect_move_is_noticed(folder: Str, move: fn(), undo: fn()) {
+  before = run_command("{areas} needs")
+  move()
+  after = run_command("{areas} needs")
+  undo()
+  expect before != after
+
+  for result in surveys_during(move, undo) {
+    if result.exit_code == 2 {
+      expect result.stdout == "" and result.stderr.starts_with("kiosk-survey: \"{folder}")
+    } else {
+      expect result == before or result == after
+    }
+  }
+}
+
+test "a folder at any level may be renamed at any time, with anything left in its place"
+    with scenarios {
+  with_leak("scratch/p/q/r", () => {
+    write_file("file", "")
+    make_link("link", "/tmp")
+    folder = each("scratch/p", "scratch/p/q", "scratch/p/q/r")
+    renamed = "{folder.cut_last('/').0}/{each("b", "z")}"
+    stand_in: Str? = each(none, "file", "link")
+    expect_move_is_noticed(
+      folder,
+      () => {
+        rename(folder, renamed)
+        if stand_in is some(name) { rename(name, folder) }
+      },
+      () => {
+        if stand_in is some(name) { rename(folder, name) }
+        rename(renamed, folder)
+      },
+    )
+  })
+}
+
+// A walk can't keep every level open, so it may have to find a folder again on its way back up.
+test "a folder may be renamed while one that's far below it is being read" with scenarios {
+  set_time_limit(120s)
+  with_leak("scratch/p/q/z", () => {
+    write_file("scratch/p/q{"/{"d".repeat(40)}".repeat(70)}/.keep", "")
+    (folder, renamed) = ("scratch/p/q", "scratch/p/b")
+    expect_move_is_noticed(folder, () => rename(folder, renamed), () => rename(renamed, folder))
+  })
+}
