@@ -55,6 +55,9 @@ point, and can be repeated. Areas are attached in the order given, starting with
 attachment point may be reached through links. It has to be a folder that's there after a restart,
 and mustn't cover an earlier area.
 
+Finish staging before you survey. A staged folder or link that's gone between being listed and being
+read stops the survey with exit code 2 and no report. Other changes during a survey may go unseen.
+
 ## Needs
 
 Each line has a need and an absolute path. Words are quoted as in a shell, and `#` starts a comment.
@@ -214,6 +217,9 @@ Only tested:
 - Reading the staged folders, the steps, the needs and the command line, attaching each option's
   folder in order as the right kind of area, and then providing the null device and running the
   file's steps in order on the kiosk whose needs are checked.
+- That a folder which is renamed or removed during a survey stops it, unless the report is that of
+  the files just before or just after. The change is tried before each of the survey's file
+  operations, on a simulated disk.
 - That a line with an invisible character outside its comment is refused, and no other line is.
 - That the report prints every need with its own verdict and landing place, and every hidden entry,
   and that the program does exit with 0 when every need is met.

@@ -917,15 +917,15 @@ test "a folder that's renamed during a survey stops it, and never lets it pass" 
 }
 
 // Each survey has to stop and name the folder, or else be that of the files before or after the
-// move.
-fn expect_move_is_noticed(folder: Str, move: fn(), undo: fn()) {
+// change.
+fn expect_change_is_noticed(folder: Str, change: fn(), undo: fn()) {
   before = run_command("{areas} needs")
-  move()
+  change()
   after = run_command("{areas} needs")
   undo()
   expect before != after
 
-  for result in surveys_during(move, undo) {
+  for result in surveys_during(change, undo) {
     if result.exit_code == 2 {
       expect result.stdout == "" and result.stderr.starts_with("kiosk-survey: \"{folder}")
     } else {
@@ -942,7 +942,7 @@ test "a folder at any level may be renamed at any time, with anything left in it
     folder = each("scratch/p", "scratch/p/q", "scratch/p/q/r")
     renamed = "{folder.cut_last('/').0}/{each("b", "z")}"
     stand_in: Str? = each(none, "file", "link")
-    expect_move_is_noticed(
+    expect_change_is_noticed(
       folder,
       () => {
         rename(folder, renamed)
@@ -962,6 +962,25 @@ test "a folder may be renamed while one that's far below it is being read" with 
   with_leak("scratch/p/q/z", () => {
     write_file("scratch/p/q{"/{"d".repeat(40)}".repeat(70)}/.keep", "")
     (folder, renamed) = ("scratch/p/q", "scratch/p/b")
-    expect_move_is_noticed(folder, () => rename(folder, renamed), () => rename(renamed, folder))
+    expect_change_is_noticed(folder, () => rename(folder, renamed), () => rename(renamed, folder))
+  })
+}
+
+fn remove_tree(folder: Str) {
+  main_host().edit_disk(disk => {
+    disk.files.retain((path, _) => not path.starts_with("{folder}/"))
+    disk.folders.retain((path, _) => path != folder)
+  })
+}
+
+// Linux lists a folder as empty if it's removed once it's open.
+test "a folder may be removed at any time" with scenarios {
+  with_staging(() => {
+    write_file("needs", "read /data/")
+    expect_change_is_noticed(
+      "system/data/old",
+      () => remove_tree("system/data/old"),
+      () => write_file("system/data/old/seed.db", ""),
+    )
   })
 }

@@ -1,44 +1,82 @@
 // Reads a staged folder from the build computer. This is the only code that looks at one.
-import file_trees
+import file_details
 import io
 import system
-import ./tree { Entry, Tree }
+import unix
+import ./tree { Entry, Place, Tree }
 
-// Walks by open handles, and copies each link's text without following it. Fails if any part can't
-// be read, since a survey of the rest could pass what it shouldn't. The walk visits each folder's
-// names in byte order, which the report relies on.
+// A path of this size, with one more name, is still short enough for Linux to open in one call.
+const long_path_bytes = 2048
+
+// Copies each link's text without following it. Fails if any part can't be read, or is gone by its
+// turn, since a survey of the rest could pass what it shouldn't. The library's walks don't suit
+// that, as they skip a folder that's gone.
 pub fn read_tree(staged: Path) -> Tree uses files.read {
-  var tree = Tree {}
-  file_trees.walk_in(io.Folder.open_to_read(staged), found => {
-    match found.event {
-      :found(kind) => {
-        names = system.decode_file_name(found.relative_path).split('/').map(name => Text(name))
-        last = names.size - 1
-        entry = entry_of(found, kind) catch e { fail unreadable(staged, found, e.reason) }
-        tree.add(copy names[..last], names[last], entry)
-      }
-      :failed(reason) => fail unreadable(staged, found, reason)
-      :leaving(..) => {}
-    }
-
-    :enter
-  })
-
+  top = io.Folder.open_to_read(staged)
+  var tree = Tree {}, place = List<Text>()
+  add_all(edit tree, edit place, listing_of(top), top, "")
   tree
 }
 
-fn entry_of(found: file_trees.WalkEntry, kind: system.FileKind) -> Entry {
-  match kind {
-    :file => :file
-    :folder => :folder
-    :link => :link(system.decode_file_name(file_trees.link_target_of(found)))
-    :pipe | :socket | :char_device | :block_device => :special
-    :unknown => fail file_trees.error_at(found, :unsupported)
+// Adds what's listed in the folder at `place`, at any depth. Each entry's path from `base` is
+// `prefix` and its name. Going by paths keeps few folders open, however deep the tree is.
+fn add_all(
+  edit tree: Tree,
+  edit place: Place,
+  listing: [unix.Entry],
+  base: io.Folder,
+  prefix: Str,
+) {
+  for listed in listing {
+    name = system.decode_file_name(listed.name)
+    path = "{prefix}{name}"
+    entry = entry_at(base, path, listed.kind)
+    tree.add(place, name, entry)
+    if entry != :folder { continue }
+
+    // A folder that's removed once it's open is listed as if it were empty.
+    inside = listing_of(base.subfolder(path))
+    if not base.exists(path) { fail base.error(path, :missing) }
+
+    place.push(name)
+    if path.size > long_path_bytes {
+      add_all(edit tree, edit place, inside, base.subfolder(path), "")
+    } else {
+      add_all(edit tree, edit place, inside, base, "{path}/")
+    }
+
+    _ = place.pop()
   }
 }
 
-// The walk's own errors don't say which staged folder an entry is in.
-fn unreadable(staged: Path, found: file_trees.WalkEntry, reason: system.FsError) -> io.Error {
-  below = system.decode_file_name(found.relative_path)
-  io.Error { path: "{staged.display().trim_suffix("/")}/{below}", reason }
+// The report relies on the names' being in the order of their bytes.
+fn listing_of(folder: io.Folder) -> List<unix.Entry> {
+  var listing = List<unix.Entry>()
+  loop {
+    match FileInfo.read_names(folder.handle, listing.is_empty()) {
+      :ok(batch) if batch.is_empty() => break
+      :ok(batch) => listing.append(batch)
+      :failed(reason) => fail folder.error("", reason)
+    }
+  }
+
+  listing.sort_by(listed => listed.name[..])
+  listing
+}
+
+fn entry_at(base: io.Folder, path: Str, listed: system.FileKind) -> Entry {
+  // Some file systems don't list kinds.
+  kind = if listed != :unknown {
+    listed
+  } else {
+    file_details.metadata_in(base, path)?.kind else fail base.error(path, :missing)
+  }
+
+  match kind {
+    :file => :file
+    :folder => :folder
+    :link => :link(system.decode_file_name(file_details.link_target_in(base, path)))
+    :pipe | :socket | :char_device | :block_device => :special
+    :unknown => fail base.error(path, :unsupported)
+  }
 }

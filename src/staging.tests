@@ -60,3 +60,15 @@ test "whatever can't be read is named by its path on the build computer" {
 
   panic("the folder was read")
 }
+
+test "an entry whose kind isn't listed is looked up, and fails the survey if it's gone" {
+  Fs.files["stage/a/b"] = []
+  name = each("a", "gone")
+  FileInfo.read_names.answer_next(:ok([unix.Entry { name: copy name.bytes, kind: :unknown }]))
+  FileInfo.read_names.answer_next(:ok([]))
+  if name == "a" {
+    expect read_tree("stage") == area(:system, ["a/b"]).tree
+  } else {
+    expect read_tree("stage") fails io.Error { path: "stage/gone", reason: :missing, .. }
+  }
+}
