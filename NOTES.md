@@ -77,7 +77,8 @@ None.
   `$'\U…'` they're taken for such bytes.
 - Each area is a separate copy of all that's in its staged folder, even if another area is staged
   inside it or in the same folder, or the build computer has something mounted there.
-- If a folder goes while what's inside it is being read, the message may name an entry in it.
+- If a folder is moved while what's inside it is being read, the survey either reads all of it as it
+  was, or stops and names an entry in it.
 - A staged folder that the command line names may be a link. No link inside it is followed on the
   build computer.
 - A link is shown as made by the first step that made it, and only at a start at which it did. So one

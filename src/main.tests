@@ -959,9 +959,10 @@ test "a folder at any level may be renamed at any time, with anything left in it
 // A walk can't keep every level open, so it may have to find a folder again on its way back up.
 test "a folder may be renamed while one that's far below it is being read" with scenarios {
   set_time_limit(120s)
-  with_leak("scratch/p/q/z", () => {
-    write_file("scratch/p/q{"/{"d".repeat(40)}".repeat(70)}/.keep", "")
-    (folder, renamed) = ("scratch/p/q", "scratch/p/b")
+  above = "scratch{"/p".repeat(each(1, 20))}"
+  (folder, renamed) = ("{above}/q", "{above}/b")
+  with_leak("{folder}/z", () => {
+    write_file("{folder}{"/{"d".repeat(40)}".repeat(70)}/.keep", "")
     expect_change_is_noticed(folder, () => rename(folder, renamed), () => rename(renamed, folder))
   })
 }

@@ -5,6 +5,10 @@ import system
 import unix
 import ./tree { Entry, Place, Tree }
 
+// Folders stay open for this many levels, which is quickest. Below that, they're found by paths, so
+// that few are open however deep the tree is.
+const open_levels = 16
+
 // A path of this size, with one more name, is still short enough for Linux to open in one call.
 const long_path_bytes = 2048
 
@@ -19,7 +23,7 @@ pub fn read_tree(staged: Path) -> Tree uses files.read {
 }
 
 // Adds what's listed in the folder at `place`, at any depth. Each entry's path from `base` is
-// `prefix` and its name. Going by paths keeps few folders open, however deep the tree is.
+// `prefix` and its name.
 fn add_all(
   edit tree: Tree,
   edit place: Place,
@@ -35,13 +39,15 @@ fn add_all(
     if entry != :folder { continue }
 
     // A folder that's removed once it's open is listed as if it were empty.
-    inside = listing_of(base.subfolder(path))
+    folder = base.subfolder(path)
+    inside = listing_of(folder)
     if not base.exists(path) { fail base.error(path, :missing) }
 
     place.push(name)
-    if path.size > long_path_bytes {
-      add_all(edit tree, edit place, inside, base.subfolder(path), "")
+    if place.size <= open_levels or path.size > long_path_bytes {
+      add_all(edit tree, edit place, inside, folder, "")
     } else {
+      drop(folder)
       add_all(edit tree, edit place, inside, base, "{path}/")
     }
 
