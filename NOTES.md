@@ -1,7 +1,9 @@
 # Notes
 
 ## Open questions
-None.
+- Should a write fail if it only passes through /dev? The ticket goes by where a path ends, and so
+  does rule 15. So if /dev is a link to opt/dev, `write /dev/sda` is judged at /opt/dev/sda like any
+  other file, and `write /dev/new/../../data/a mkdir` may pass though it makes a folder in /dev.
 
 ## Rules that must always hold
 1. A path leads where it would on the running kiosk. Absolute links and parent steps stay inside the
@@ -38,8 +40,6 @@ None.
 - Whether there's a null device is settled after the last area is attached and before the first step.
   So a /dev that only a step makes has none, and nor does the route of an area that can't be attached.
 - The null device isn't storage, so `erase` may end there even if /dev is in a persistent area.
-- Rule 15 goes by where a path ends. A path may pass through /dev, and even make a folder there, on
-  its way to somewhere else. If /dev is a link, what it leads to is judged like any other place.
 - A path that's blocked in /dev keeps that reason. If a need's folder has /dev in it, /dev is named
   without its contents.
 - Each place in /dev/shm goes by its own area, so scratch space that's attached further down counts.

@@ -168,8 +168,8 @@ Proved, for every kiosk, path, step and need:
   unless the path has `..` in it or makes further folders as it goes.
   - If the folder passes `erase`, the path fails, lands in scratch space or ends at the null device.
   - If it passes `survive`, the path fails or lands in persistent storage.
-  - If it passes either of those or `write`, the path lands in /dev only at the null device or in
-    scratch space at /dev/shm. It can still make the name /dev itself, if the kiosk has none.
+  - If it passes either of those or `write`, a path that doesn't fail lands in /dev only at the null
+    device or in scratch space at /dev/shm. It can still make the name /dev, if the kiosk has none.
   - If it passes `read`, whatever the path opens at the first start, it also opens after a restart,
     and that's never a file that's staged in scratch space.
 - **Devices.** No write passes if its path ends in /dev, except at the null device or in scratch

@@ -115,6 +115,8 @@ pub fn follow_from(
     invariant walk.names == pending.reversed() and walk.linked_count == pending.size - own_count
     invariant walk.end == :found(:folder) and own_count <= pending.size
     invariant walk.following == following
+
+    // The route only ever goes down into a folder, so each place on the way can be reached.
     invariant if is_reachable(kiosk, start, [], folder) { is_reachable(kiosk, start, made, place) }
 
     prove walk.names[0] == name and walk.names[1..] == pending.reversed()
