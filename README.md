@@ -96,6 +96,9 @@ Each line has a need and an absolute path. Words are quoted as in a shell, and `
 - Linux adds its own devices to /dev at run time. So `survive`, `erase` and `write` fail if the path,
   or anything inside its folder, ends at /dev or anywhere in it, whatever is there. The exceptions
   are the null device, and /dev/shm with all that's inside it, where that's scratch space.
+- That rule goes by where a path ends. If /dev is a link to opt/dev, `write /dev/sda` is judged at
+  /opt/dev/sda like any other file. And `write /dev/new/../../data/a mkdir` may pass, though it makes
+  a folder in /dev on its way.
 - A write follows a link in its last name, since a need doesn't say how the application saves. An
   application that saves by renaming replaces the link instead, so its file's folder should have a
   need too.
