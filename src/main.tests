@@ -3,26 +3,69 @@ import file_details
 import sim
 import server/scenarios { CommandResult, main_host, run_command, write_file }
 
-const areas = "--system system / --persistent data /data --scratch scratch /tmp"
-
-fn with_staging(scene: fn()) {
-  files: List<(Str, [u8])> = [
-    ("system/data/old/seed.db", ""),
-    ("system/tmp/left\nover", ""),
-    ("data/receipts.db", ""),
-    ("scratch/session/template", ""),
-  ]
-
+// Runs a scene on a machine that has an empty file at each of these paths.
+fn with_files(paths: [Str], scene: fn()) {
+  files: List<(Str, [u8])> = paths.map(path => (path, "".bytes))
   scenarios.run(main, autostart: false, files: files, scene)
 }
 
-fn run_survey(needs: Str, arguments: Str = areas) -> CommandResult {
+// Stages a small kiosk for `tmp_areas` or `run_areas`, with any `more` files that a test needs.
+fn with_kiosk(more: [Str] = [], scene: fn()) {
+  paths: List<Str> = [
+    "system/data/.keep",
+    "system/run/.keep",
+    "system/tmp/.keep",
+    "data/spool/old.log",
+    "run/lock/old.pid",
+    "scratch/welcome.txt",
+  ]
+
+  with_files(paths + more, scene)
+}
+
+const tmp_areas = "--system system / --persistent data /data --scratch scratch /tmp"
+const run_areas = "--system system / --persistent data /data --scratch run /run"
+
+fn run_survey(needs: Str, arguments: Str = tmp_areas) -> CommandResult {
   write_file("needs", needs)
   run_command("{arguments} needs")
 }
 
+fn run_startup(steps: Str, needs: Str) -> CommandResult {
+  write_file("steps", steps)
+  run_survey(needs, "{run_areas} --startup steps")
+}
+
+// What a report lists as hidden in the small kiosk, when its scratch space is at this point.
+fn hidden_keeps(scratch_point: Str) -> Text {
+  """
+    Hidden beneath /data:
+      system/data/.keep
+
+    Hidden beneath {scratch_point}:
+      system{scratch_point}/.keep
+    """
+}
+
+fn refusal(message: Str) -> CommandResult {
+  CommandResult { exit_code: 2, stderr: "kiosk-survey: {message}\n" }
+}
+
+fn failed_start(report: Str) -> CommandResult {
+  stdout = "{report}\n\nThe kiosk can't start as planned, so no needs were checked.\n"
+  CommandResult { exit_code: 1, stdout }
+}
+
+// Three entries are hidden here, counting the folder named old.
+const partly_hidden: List<Str> = [
+  "system/data/old/seed.db",
+  "system/tmp/left\nover",
+  "data/receipts.db",
+  "scratch/session/template",
+]
+
 test "the report has each need, the failing routes and what's hidden" with scenarios {
-  with_staging(() => {
+  with_files(partly_hidden, () => {
     stdout = """
       ok    survive /data/receipts.db -> /data/receipts.db (persistent)
       FAIL  erase /data/scan
@@ -50,7 +93,7 @@ test "the report has each need, the failing routes and what's hidden" with scena
 }
 
 test "a route from inside a folder says where it starts" with scenarios {
-  with_staging(() => {
+  with_files(partly_hidden, () => {
     result = run_survey("survive /data/", "--persistent system / --scratch scratch /data/old")
     expect result.exit_code == 1
       and result.stdout.contains("at every start, through /data/old: what's written vanishes")
@@ -58,14 +101,14 @@ test "a route from inside a folder says where it starts" with scenarios {
 }
 
 test "hidden files don't fail the survey" with scenarios {
-  with_staging(() => {
+  with_files(partly_hidden, () => {
     result = run_survey("erase /tmp/scan")
     expect result.exit_code == 0 and result.stdout.ends_with("1 need, 0 failed, 3 hidden entries\n")
   })
 }
 
 test "an area that can't be attached fails the survey" with scenarios {
-  with_staging(() => {
+  with_kiosk(["scratch/session/template"], () => {
     stdout = """
       FAIL  attach data at /tmp/session
             after a restart: there's no folder to attach it to
@@ -74,21 +117,17 @@ test "an area that can't be attached fails the survey" with scenarios {
       The kiosk can't be assembled, so no needs were checked.
 
       """
-    expect run_survey("read /", "{areas} --persistent data /tmp/session")
+    expect run_survey("read /", "{tmp_areas} --persistent data /tmp/session")
       == CommandResult { exit_code: 1, stdout }
   })
 }
 
-fn refusal(message: Str) -> CommandResult {
-  CommandResult { exit_code: 2, stderr: "kiosk-survey: {message}\n" }
-}
-
 test "input that can't be used exits with 2, and prints no report" with scenarios {
-  with_staging(() => {
+  with_kiosk(() => {
     expect run_survey("read /\nkeep /a")
       == refusal("needs:2: expected survive, erase, write or read")
     expect run_survey("read /", "--system gone /") == refusal(`"gone": no such file or folder`)
-    expect run_command("{areas} gone") == refusal(`"gone": no such file or folder`)
+    expect run_command("{tmp_areas} gone") == refusal(`"gone": no such file or folder`)
     for arguments in ["", "--system system /usr", "--system system / --scratch scratch tmp"] {
       result = run_survey("read /", arguments)
       expect result.exit_code == 2 and result.stdout == ""
@@ -98,14 +137,14 @@ test "input that can't be used exits with 2, and prints no report" with scenario
 
 test "a folder that can't be read is reported, even after an area that can't be attached"
     with scenarios {
-  with_staging(() => {
+  with_kiosk(() => {
     expect run_survey("read /", "--system system / --persistent data /missing --scratch gone /tmp")
       == refusal(`"gone": no such file or folder`)
   })
 }
 
 test "one need that fails is enough, wherever it is in the file" with scenarios {
-  with_staging(() => {
+  with_files(partly_hidden, () => {
     var lines = List.filled(3, "erase /tmp/scan")
     lines[each(0..3)] = "erase /data/scan"
     result = run_survey(lines.join("\n"))
@@ -115,29 +154,11 @@ test "one need that fails is enough, wherever it is in the file" with scenarios 
 }
 
 test "a comment that ends in a lone carriage return doesn't hide the next need" with scenarios {
-  with_staging(() => {
+  with_kiosk(() => {
     expect run_survey("# Passenger data\rerase /data/scan\r")
       == refusal("needs:1: a line has to end with LF or CR LF, and not with CR alone")
   })
 }
-
-fn with_files(paths: [Str], scene: fn()) {
-  files: List<(Str, [u8])> = paths.map(path => (path, "".bytes))
-  scenarios.run(main, autostart: false, files: files, scene)
-}
-
-fn with_spool(scene: fn()) {
-  paths = ["system/data/.keep", "system/tmp/.keep", "data/spool/old.log", "scratch/welcome.txt"]
-  with_files(paths, scene)
-}
-
-const hidden_keeps = """
-  Hidden beneath /data:
-    system/data/.keep
-
-  Hidden beneath /tmp:
-    system/tmp/.keep
-  """
 
 test "a folder that's read names what a restart wipes from an area inside it" with scenarios {
   paths = [
@@ -170,7 +191,7 @@ test "a folder that's read names what a restart wipes from an area inside it" wi
 }
 
 test "only a folder that's read has to keep its staged files" with scenarios {
-  with_spool(() => {
+  with_kiosk(() => {
     stdout = """
       FAIL  read /tmp/
             after a restart, through /tmp/welcome.txt: there's nothing to read
@@ -179,7 +200,7 @@ test "only a folder that's read has to keep its staged files" with scenarios {
       ok    write /tmp/ -> /tmp (scratch)
       ok    read /data/ -> /data (persistent)
 
-      {hidden_keeps}
+      {hidden_keeps("/tmp")}
 
       4 needs, 1 failed, 2 hidden entries
 
@@ -192,7 +213,7 @@ test "only a folder that's read has to keep its staged files" with scenarios {
 const wildcard_advice = "a path can't have a wildcard (* or ?), so give the folder a need instead"
 
 test "a wildcard in a need's path is refused, even in quotes" with scenarios {
-  with_spool(() => {
+  with_kiosk(() => {
     expect run_survey("erase /tmp/*\n") == refusal("needs:1: {wildcard_advice}")
     expect run_survey("erase /tmp/scan\nerase \"/tmp/scan-?.jpg\"\n")
       == refusal("needs:2: {wildcard_advice}")
@@ -200,11 +221,11 @@ test "a wildcard in a need's path is refused, even in quotes" with scenarios {
 }
 
 test "a comment may have a wildcard, and other characters are taken as written" with scenarios {
-  with_spool(() => {
+  with_kiosk(() => {
     stdout = """
       ok    erase /tmp/$PNR[1].jpg -> /tmp/$PNR[1].jpg (scratch)
 
-      {hidden_keeps}
+      {hidden_keeps("/tmp")}
 
       1 need, 0 failed, 2 hidden entries
 
@@ -215,18 +236,18 @@ test "a comment may have a wildcard, and other characters are taken as written" 
 }
 
 test "a file with no needs is refused, even if an area can't be attached" with scenarios {
-  with_spool(() => {
+  with_kiosk(() => {
     expect run_survey("") == refusal("needs: the file has no needs")
     expect run_survey("# Passenger data\n\n", "--system system / --persistent data /missing")
       == refusal("needs: the file has no needs")
 
     write_file("kiosk.txt", "\u{feff} \t\r\n# erase /tmp/scan")
-    expect run_command("{areas} kiosk.txt") == refusal("kiosk.txt: the file has no needs")
+    expect run_command("{tmp_areas} kiosk.txt") == refusal("kiosk.txt: the file has no needs")
   })
 }
 
 test "erase fails if its mkdir leaves a folder in persistent storage" with scenarios {
-  with_spool(() => {
+  with_kiosk(() => {
     stated = """
       erase /data/ABC123/../../tmp/scan mkdir
       erase /data/spool/../../tmp/job/scan mkdir
@@ -246,7 +267,7 @@ test "erase fails if its mkdir leaves a folder in persistent storage" with scena
               ends at /data/ABC123/scan (persistent)
       ok    write /data/ABC123/../../tmp/scan -> /tmp/scan (scratch)
 
-      {hidden_keeps}
+      {hidden_keeps("/tmp")}
 
       4 needs, 2 failed, 2 hidden entries
 
@@ -255,41 +276,8 @@ test "erase fails if its mkdir leaves a folder in persistent storage" with scena
   })
 }
 
-fn with_profile(scene: fn()) {
-  paths = [
-    "system/data/.keep",
-    "system/run/.keep",
-    "system/usr/share/profile/Preferences",
-    "system/usr/share/profile/Default/Bookmarks",
-    "data/spool/old.log",
-    "run/lock/old.pid",
-  ]
-
-  with_files(paths, scene)
-}
-
-const run_areas = "--system system / --persistent data /data --scratch run /run"
-
-fn run_startup(steps: Str, needs: Str) -> CommandResult {
-  write_file("steps", steps)
-  run_survey(needs, "{run_areas} --startup steps")
-}
-
-const hidden_in_run = """
-  Hidden beneath /data:
-    system/data/.keep
-
-  Hidden beneath /run:
-    system/run/.keep
-  """
-
-fn failed_start(report: Str) -> CommandResult {
-  stdout = "{report}\n\nThe kiosk can't start as planned, so no needs were checked.\n"
-  CommandResult { exit_code: 1, stdout }
-}
-
 test "needs are judged on the kiosk as the steps leave it" with scenarios {
-  with_profile(() => {
+  with_kiosk(["system/usr/share/.keep"], () => {
     stated = """
       erase /run/lock/printer.lock
       read /run/net/resolv.conf
@@ -307,7 +295,7 @@ test "needs are judged on the kiosk as the steps leave it" with scenarios {
             after a restart, through /run/lock/old.pid: there's nothing to read
               ends at /run/lock/old.pid (scratch)
 
-      {hidden_in_run}
+      {hidden_keeps("/run")}
 
       4 needs, 2 failed, 2 hidden entries
 
@@ -318,7 +306,7 @@ test "needs are judged on the kiosk as the steps leave it" with scenarios {
 }
 
 test "a link that a step made is followed, and shown with its line" with scenarios {
-  with_profile(() => {
+  with_kiosk(() => {
     contents = """
       # Receipts
       link /run/state /data/state
@@ -338,7 +326,7 @@ test "a link that a step made is followed, and shown with its line" with scenari
               link /run/app/scans (scratch, made by steps:4) -> ../../data/spool
               ends at /data/spool (persistent)
 
-      {hidden_in_run}
+      {hidden_keeps("/run")}
 
       3 needs, 2 failed, 2 hidden entries
 
@@ -348,7 +336,7 @@ test "a link that a step made is followed, and shown with its line" with scenari
 }
 
 test "only the first step that fails is reported" with scenarios {
-  with_profile(() => {
+  with_kiosk(["system/usr/share/.keep"], () => {
     report = """
       FAIL  steps:3: folder /usr/cache/app
             at every start: this folder can't be made, because the area is read-only
@@ -360,7 +348,7 @@ test "only the first step that fails is reported" with scenarios {
 }
 
 test "a step fails if something else is staged in its place" with scenarios {
-  with_profile(() => {
+  with_kiosk(() => {
     report = """
       FAIL  steps:1: link /run/lock /data/spool
             at the first start: something else is already here
@@ -372,7 +360,7 @@ test "a step fails if something else is staged in its place" with scenarios {
 }
 
 test "a step that relies on a staged folder in scratch space fails after a restart" with scenarios {
-  with_profile(() => {
+  with_kiosk(() => {
     report = """
       FAIL  steps:2: file /data/lock/printer.lock
             after a restart: a link leads to this missing folder, and mkdir doesn't make a link's target
@@ -386,14 +374,14 @@ test "a step that relies on a staged folder in scratch space fails after a resta
 
 test "a step that fails after a restart comes before a later one that fails at the first start"
     with scenarios {
-  with_profile(() => {
+  with_kiosk(() => {
     result = run_startup("link /data/a /run/lock\nfolder /data/a\nfile /run/lock", "read /")
     expect result.stdout.starts_with("FAIL  steps:2: folder /data/a\n      after a restart: ")
   })
 }
 
 test "a step can't make an attachment point" with scenarios {
-  with_profile(() => {
+  with_kiosk(() => {
     write_file("steps", "folder /data/cache")
     result = run_survey("read /", "--startup steps {run_areas} --scratch run /data/cache")
     expect result.exit_code == 1 and result.stdout.starts_with("FAIL  attach run at /data/cache\n")
@@ -401,7 +389,7 @@ test "a step can't make an attachment point" with scenarios {
 }
 
 test "a file with no steps is refused, before any staged folder is read" with scenarios {
-  with_profile(() => {
+  with_kiosk(() => {
     contents = each("", "# Written by the build\n\n", "\u{feff} \t\r\n# link /run/scans /data")
     no_steps = refusal("steps: the file has no steps")
     expect run_startup(contents, "erase /run/scans/p.jpg mkdir\n") == no_steps
@@ -411,7 +399,7 @@ test "a file with no steps is refused, before any staged folder is read" with sc
 }
 
 test "steps that can't be used exit with 2, and print no report" with scenarios {
-  with_profile(() => {
+  with_kiosk(() => {
     expect run_startup("folder /run/lock\nlink /run/scans\n", "erase /run/lock/\n")
       == refusal("steps:2: expected a path and a target after link")
     expect run_survey("read /", "--system gone / --startup steps").stderr.contains("steps:2:")
@@ -426,7 +414,8 @@ test "steps that can't be used exit with 2, and print no report" with scenarios 
 }
 
 test "what's copied is there at every start" with scenarios {
-  with_profile(() => {
+  profile = ["system/usr/share/profile/Preferences", "system/usr/share/profile/Default/Bookmarks"]
+  with_kiosk(profile, () => {
     contents = """
       file /run/profile/Preferences
       copy /run/profile /usr/share/profile
@@ -446,7 +435,7 @@ test "what's copied is there at every start" with scenarios {
       ok    erase /run/profile/ -> /run/profile (scratch)
       ok    survive /data/profile/Default/Bookmarks -> /data/profile/Default/Bookmarks (persistent)
 
-      {hidden_in_run}
+      {hidden_keeps("/run")}
 
       4 needs, 0 failed, 2 hidden entries
 
@@ -456,7 +445,7 @@ test "what's copied is there at every start" with scenarios {
 }
 
 test "a folder in persistent storage can't be copied" with scenarios {
-  with_profile(() => {
+  with_kiosk(() => {
     report = """
       FAIL  steps:1: copy /run/spool /data/spool
             at every start: only a folder that's wholly in one read-only area can be copied
@@ -467,20 +456,8 @@ test "a folder in persistent storage can't be copied" with scenarios {
   })
 }
 
-fn with_empty_dev(scene: fn()) {
-  paths = [
-    "system/dev/.keep",
-    "system/data/.keep",
-    "system/run/.keep",
-    "data/spool/old.log",
-    "run/.keep",
-  ]
-
-  with_files(paths, scene)
-}
-
 test "a link whose target is too long for Linux is refused" with scenarios {
-  with_empty_dev(() => {
+  with_kiosk(() => {
     contents = "link /run/longest {"/a".repeat(2047)}b\nlink /run/too-long {"/a".repeat(2048)}\n"
     expect run_startup(contents, "write /run/kiosk.log\n")
       == refusal("steps:2: a link's target can't have more than 4,095 bytes")
@@ -488,7 +465,7 @@ test "a link whose target is too long for Linux is refused" with scenarios {
 }
 
 test "a step can't make a file in the place of the null device" with scenarios {
-  with_empty_dev(() => {
+  with_kiosk(["system/dev/.keep"], () => {
     report = """
       FAIL  steps:2: file /run/kiosk.log
             at every start: something else is already here
@@ -558,7 +535,7 @@ test "a kiosk with no /dev has no null device" with scenarios {
 }
 
 test "a /dev that only a step makes has no null device" with scenarios {
-  with_profile(() => {
+  with_kiosk(() => {
     write_file("steps", "folder /dev")
     result = run_survey("read /dev/null", "--persistent system / --startup steps")
     expect result.exit_code == 1 and result.stdout.contains("ends at /dev/null (persistent)")
@@ -582,7 +559,7 @@ test "a path that ends at the null device meets its need" with scenarios {
 }
 
 test "a link to the null device meets its own need and its folder's" with scenarios {
-  with_empty_dev(() => {
+  with_kiosk(["system/dev/.keep"], () => {
     contents = "link /data/debug.log /dev/null\nlink /run/home/.history ../../dev/null\n"
     stated = """
       write /data/debug.log
@@ -601,7 +578,7 @@ test "a link to the null device meets its own need and its folder's" with scenar
       ok    read /run/home/ -> /run/home (scratch)
       ok    survive /data/spool/receipts.db -> /data/spool/receipts.db (persistent)
 
-      {hidden_in_run}
+      {hidden_keeps("/run")}
 
       6 needs, 0 failed, 2 hidden entries
 
@@ -611,7 +588,7 @@ test "a link to the null device meets its own need and its folder's" with scenar
 }
 
 test "the rest of a folder with a link to the null device is still checked" with scenarios {
-  with_empty_dev(() => {
+  with_kiosk(["system/dev/.keep"], () => {
     stdout = """
       FAIL  erase /run/home/
             at every start, through /run/home/scans: what's written is kept, and has to be erased
@@ -624,7 +601,7 @@ test "the rest of a folder with a link to the null device is still checked" with
             at every start: there's nothing to read
               ends at /run/null (scratch)
 
-      {hidden_in_run}
+      {hidden_keeps("/run")}
 
       3 needs, 3 failed, 2 hidden entries
 
@@ -636,7 +613,7 @@ test "the rest of a folder with a link to the null device is still checked" with
 }
 
 test "nothing survives in the null device, and a copy of it is only a device" with scenarios {
-  with_empty_dev(() => {
+  with_kiosk(["system/dev/.keep"], () => {
     stdout = """
       FAIL  survive /data/receipts.db
             at every start: what's written is thrown away, and has to survive
@@ -646,7 +623,7 @@ test "nothing survives in the null device, and a copy of it is only a device" wi
             at every start: this is a device, a pipe or a socket, so a write could go anywhere
               ends at /run/dev/null (scratch)
 
-      {hidden_in_run}
+      {hidden_keeps("/run")}
 
       2 needs, 2 failed, 2 hidden entries
 
@@ -811,7 +788,7 @@ test "a file that's staged in scratch space is lost even if a step makes its nam
       ok    read /run/profile/Bookmarks -> /run/profile/Bookmarks (scratch)
       ok    erase /run/app/fares.db -> /run/app/fares.db (scratch)
 
-      {hidden_in_run}
+      {hidden_keeps("/run")}
 
       6 needs, 4 failed, 2 hidden entries
 
@@ -824,7 +801,7 @@ const invisible_advice =
   `the line has an invisible character (if it's meant, write it as in $'\u00a0')`
 
 test "a need or a step with an invisible character is refused" with scenarios {
-  with_empty_dev(() => {
+  with_kiosk(() => {
     expect run_startup("link /run/scan /data/scan\n", "survive /data/r.db\nerase /run/scan\u{a0}\n")
       == refusal("needs:2: {invisible_advice}")
     contents = "folder /run/lock\nlink \"/run/scan\u{200b}\" /data/scan\n"
@@ -833,14 +810,14 @@ test "a need or a step with an invisible character is refused" with scenarios {
 }
 
 test "an invisible character may be in a comment, escaped, or a byte order mark" with scenarios {
-  with_empty_dev(() => {
+  with_kiosk(() => {
     stated =
       "\u{feff}# Gate\u{a0}12\nerase $'/run/a\\u00a0b'\nerase /run/lock/café  # pasted\u{a0}\n"
     stdout = """
       ok    erase /run/a\u{a0}b -> /run/a\u{a0}b (scratch)
       ok    erase /run/lock/café -> /run/lock/café (scratch)
 
-      {hidden_in_run}
+      {hidden_keeps("/run")}
 
       2 needs, 0 failed, 2 hidden entries
 
@@ -882,7 +859,7 @@ fn surveys_during(change: fn(), undo: fn()) -> List<CommandResult> {
     (result, changed) = sim.pause_at_file_operation(
       results.size + 1,
       1m,
-      () => run_command("{areas} needs"),
+      () => run_command("{tmp_areas} needs"),
       _ => change(),
     )
     if changed is none { return results }
@@ -919,9 +896,9 @@ test "a folder that's renamed during a survey stops it, and never lets it pass" 
 // Each survey has to stop and name the folder, or else be that of the files before or after the
 // change.
 fn expect_change_is_noticed(folder: Str, change: fn(), undo: fn()) {
-  before = run_command("{areas} needs")
+  before = run_command("{tmp_areas} needs")
   change()
-  after = run_command("{areas} needs")
+  after = run_command("{tmp_areas} needs")
   undo()
   expect before != after
 
@@ -976,7 +953,7 @@ fn remove_tree(folder: Str) {
 
 // Linux lists a folder as empty if it's removed once it's open.
 test "a folder may be removed at any time" with scenarios {
-  with_staging(() => {
+  with_kiosk(["system/data/old/seed.db"], () => {
     write_file("needs", "read /data/")
     expect_change_is_noticed(
       "system/data/old",
