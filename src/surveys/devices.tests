@@ -103,3 +103,46 @@ test "a write fails at a file in /dev, and at /dev inside a need's folder" with 
     expect run_survey(stated, "--persistent root /") == CommandResult { exit_code: 1, stdout }
   })
 }
+
+test "a file named dev fails its folder only in the root" with scenarios {
+  with_files(["root/dev", "root/motd", "root/var/dev"], () => {
+    stated = "survive /\nread /\nsurvive /var/\n"
+    stdout = """
+      FAIL  survive /
+            at every start, through /dev: {keeps_devices}
+              ends at /dev (persistent)
+      ok    read / -> / (persistent)
+      ok    survive /var/ -> /var (persistent)
+
+      3 needs, 1 failed, 0 hidden entries
+
+      """
+    expect run_survey(stated, "--persistent root /") == CommandResult { exit_code: 1, stdout }
+  })
+}
+
+test "mkdir may pass through /dev, since the rule goes by where a path ends" with scenarios {
+  with_files(["root/dev/.keep", "root/data/.keep"], () => {
+    stated = """
+      write /dev/new/../../data/a mkdir
+      erase /dev/new/../null mkdir
+      write /dev/new/a mkdir
+
+      """
+    stdout = """
+      ok    write /dev/new/../../data/a -> /data/a (persistent)
+      FAIL  erase /dev/new/../null
+            at every start: a folder that's made on the way is kept, and has to be erased
+              makes /dev/new (persistent)
+              ends at /dev/null (null device)
+      FAIL  write /dev/new/a
+            at every start: {keeps_devices}
+              makes /dev/new (persistent)
+              ends at /dev/new/a (persistent)
+
+      3 needs, 2 failed, 0 hidden entries
+
+      """
+    expect run_survey(stated, "--persistent root /") == CommandResult { exit_code: 1, stdout }
+  })
+}

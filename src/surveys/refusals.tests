@@ -1,7 +1,8 @@
-// Input that's refused with exit code 2 and no report, and input that only looks as if it should
-// be.
+// Which input is refused, with exit code 2 and no report, and which isn't.
 import server/scenarios { CommandResult, run_command, write_file }
-import ../main { hidden_keeps, refusal, run_areas, run_startup, run_survey, tmp_areas, with_kiosk }
+import ../main {
+  hidden_keeps, refusal, run_areas, run_startup, run_survey, tmp_areas, with_files, with_kiosk,
+}
 
 const wildcard_advice = "a path can't have a wildcard (* or ?), so give the folder a need instead"
 
@@ -77,6 +78,15 @@ test "a wildcard in a need's path is refused, even in quotes" with scenarios {
     expect run_survey("erase /tmp/*\n") == refusal("needs:1: {wildcard_advice}")
     expect run_survey("erase /tmp/scan\nerase \"/tmp/scan-?.jpg\"\n")
       == refusal("needs:2: {wildcard_advice}")
+  })
+}
+
+test "a wildcard in a step's path is refused with no advice, but a target may have one"
+    with scenarios {
+  with_files(["system/data/.keep", "system/run/.keep", "data/.keep", "run/.keep"], () => {
+    contents = "link /run/any '/data/*'\n\nfolder /run/tty?\n"
+    expect run_startup(contents, "erase /run/lock/\n")
+      == refusal("steps:3: a path can't have a wildcard (* or ?)")
   })
 }
 

@@ -1,6 +1,6 @@
 // What the startup steps make, and how one that fails is reported.
 import server/scenarios { CommandResult }
-import ../main { failed_start, hidden_keeps, run_startup, with_kiosk }
+import ../main { failed_start, hidden_keeps, run_startup, with_files, with_kiosk }
 
 test "needs are judged on the kiosk as the steps leave it" with scenarios {
   with_kiosk(["system/usr/share/.keep"], () => {
@@ -55,6 +55,47 @@ test "a link that a step made is followed, and shown with its line" with scenari
       {hidden_keeps("/run")}
 
       3 needs, 2 failed, 2 hidden entries
+
+      """
+    expect run_startup(contents, stated) == CommandResult { exit_code: 1, stdout }
+  })
+}
+
+test "links that steps make stay inside the kiosk, and may form a loop" with scenarios {
+  paths = ["system/data/.keep", "system/run/.keep", "data/spool/old.log", "run/.keep"]
+  with_files(paths, () => {
+    contents = """
+      link /run/a /data/b
+      link /data/b ../run/a
+      link /run/receipts ../../../data/receipts.db
+
+      """
+    stated = """
+      write /run/a
+      survive /data/spool
+      survive /data/spool/old.log/x
+      survive /run/receipts
+      erase /../../run/scan
+
+      """
+    stdout = """
+      FAIL  write /run/a
+            at every start: too many links, or a loop of them
+              link /run/a (scratch, made by steps:1) -> /data/b
+              link /data/b (persistent, made by steps:2) -> ../run/a
+              ends at /run/a (scratch)
+      FAIL  survive /data/spool
+            at every start: this is a folder, not a file (a path for a folder ends in /)
+              ends at /data/spool (persistent)
+      FAIL  survive /data/spool/old.log/x
+            at every start: this isn't a folder
+              ends at /data/spool/old.log (persistent)
+      ok    survive /run/receipts -> /data/receipts.db (persistent)
+      ok    erase /../../run/scan -> /run/scan (scratch)
+
+      {hidden_keeps("/run")}
+
+      5 needs, 3 failed, 2 hidden entries
 
       """
     expect run_startup(contents, stated) == CommandResult { exit_code: 1, stdout }
@@ -134,6 +175,29 @@ test "what's copied is there at every start" with scenarios {
 
       """
     expect run_startup(contents, stated) == CommandResult { exit_code: 0, stdout }
+  })
+}
+
+test "a copy reports only the first entry that has something else in its place" with scenarios {
+  paths = [
+    "system/data/.keep",
+    "system/run/.keep",
+    "system/usr/profile/Cache/index",
+    "system/usr/profile/Preferences",
+    "system/usr/profile/Zoom",
+    "data/profile/Preferences/old",
+    "data/profile/Zoom/old",
+    "run/.keep",
+  ]
+
+  with_files(paths, () => {
+    contents = "copy /data/profile /usr/profile\n"
+    report = """
+      FAIL  steps:1: copy /data/profile /usr/profile
+            at every start: something else is already here
+              ends at /data/profile/Preferences (persistent)
+      """
+    expect run_startup(contents, "survive /data/profile/\n") == failed_start(report)
   })
 }
 
