@@ -181,9 +181,7 @@ fn check_contents(kiosk: Kiosk, kind: Kind, start: Start, top: Place) -> List<Fi
     proof opening_counts(model.listings(kiosk), reached, pending, folder)
     if kind == :read and start == :restart { findings.append(losses_in(kiosk, folder)) }
 
-    // A file can be written if its folder can, unless it's the root's file named dev.
-    checks_files = kind != :read and folder.is_empty()
-    names = kiosk.names_in(folder, start, skips_files: not checks_files)
+    names = names_to_check(kiosk, kind, start, folder)
     spec unopened = unopened_count(model.listings(kiosk), reached, pending)
     for at, name in names {
       invariant reached == seen.keys()
@@ -197,12 +195,7 @@ fn check_contents(kiosk: Kiosk, kind: Kind, start: Start, top: Place) -> List<Fi
         every done in names[..at] { is_cleared(kiosk, kind, start, reached, folder, done) }
       }
 
-      route = if checks_files and kiosk.entry_at([name], start) == :file {
-        Route { hops: [], made: [], place: [name], end: :found(:file) }
-      } else {
-        routes.follow_from(kiosk, start, folder, name)
-      }
-
+      route = routes.follow_from(kiosk, start, folder, name)
       if fault_of(kiosk, kind, start, route) is some(fault) {
         proof fault_is_real(kiosk, kind, start, top, folder, name)
         findings.push(Finding { start, route, fault, via: (copy folder) + [name] })
@@ -221,6 +214,26 @@ fn check_contents(kiosk: Kiosk, kind: Kind, start: Start, top: Place) -> List<Fi
 
   proof if findings.is_empty() { nothing_is_missed(kiosk, kind, start, top, reached) }
   findings
+}
+
+// Leaves out files, since a file can be written if its folder can, and `losses_in` finds those that
+// can't be read. The exception is a file at /dev, where no write passes though one to the root may.
+fn names_to_check(kiosk: Kiosk, kind: Kind, start: Start, folder: Place) -> List<Text> {
+  claim result.is_empty() or model.listings(kiosk).has(folder)
+  claim every name: Name {
+    result.has(name) == match model.entry(kiosk, start, folder + [name]) {
+      none => false
+      some(:file) => kind != :read and folder.is_empty() and name == "dev"
+      some(_) => true
+    }
+  }
+
+  if kind == :read or not folder.is_empty() {
+    return kiosk.names_in(folder, start, skips_files: true)
+  }
+
+  names = kiosk.names_in(folder, start)
+  names.filter(name => name == "dev" or kiosk.entry_at([name], start) != :file)
 }
 
 // Returns a finding for each entry that a restart wipes from a folder, but none for its contents.

@@ -197,6 +197,17 @@ test "a write fails at /dev whatever is there, and so does the folder that has i
   expect faults(kiosk, "read /") == ([], [])
 }
 
+test "a file at /dev is named in its turn among the root's other faults" {
+  kiosk = Kiosk(area(:persistent, ["a|", "b", "dev", "e", "f|"]))
+  in_order: List<Fault> = [:special, :among_devices, :special]
+  expect faults(kiosk, "survive /") == (in_order, in_order)
+}
+
+test "a write through a /dev that's a link is judged where it ends" {
+  expect faults(Kiosk(area(:persistent, ["dev -> opt/dev", "opt/dev/"])), "write /dev/sda")
+    == ([], [])
+}
+
 test "a write fails at /dev even if it's missing, but the root then passes" {
   kiosk = Kiosk(area(:scratch, []))
   expect faults(kiosk, each("erase /dev", "erase /dev/ mkdir", "erase /dev/sda mkdir")) == in_dev
