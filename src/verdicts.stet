@@ -29,49 +29,18 @@ pub data Finding { start: Start, route: Route, fault: Fault, via: Place? = none 
 
 // Returns what's wrong, so the need is met if there are no findings.
 pub fn check(kiosk: Kiosk, need: Need) -> List<Finding> {
+  // This is the whole rule. The claims after it spell out parts of it in other words, so that a
+  // slip in meaning.stet can't go unnoticed. Those on a folder's contents are in harms.stet.
   claim result.is_empty() == meaning.is_met(kiosk, need)
   claim terminates
 
+  // Any need: one that passes ends somewhere that suits it, at each start.
   claim if result.is_empty() {
     every start: Start { meets(kiosk, need.kind, start, route_of(kiosk, need, start)) }
   }
 
-  // Passenger data never passes if it would land in persistent storage. The null device is no part
-  // of the area that it's in.
-  claim every start: Start {
-    place = route_of(kiosk, need, start).place
-    is_kept = kiosk.storage_at(place) == :persistent and not model.is_null_device(kiosk, place)
-    if need.kind == :erase and is_kept { not result.is_empty() }
-  }
-
-  // The only device that a write may end at is /dev/null, and nothing that has to survive may.
-  claim every start: Start {
-    walk = meaning.landing(kiosk, need, start)
-    if result.is_empty() and need.kind != :read and walk.end == :found(:special) {
-      walk.place == model.dev_null() and kiosk.has_null_device and need.kind != :survive
-    }
-  }
-
-  // No write passes in /dev, except at the null device or in scratch space at /dev/shm.
-  claim every start: Start {
-    place = meaning.landing(kiosk, need, start).place
-    if result.is_empty() and need.kind != :read and model.is_within(place, ["dev"]) {
-      model.is_null_device(kiosk, place)
-        or (model.is_within(place, ["dev", "shm"]) and model.storage(kiosk, place) == :scratch)
-    }
-  }
-
-  // An `erase` need that passes makes nothing that outlasts a restart, not even a folder.
-  claim if need.kind == :erase and result.is_empty() {
-    every start: Start {
-      route = route_of(kiosk, need, start)
-      (model.storage(kiosk, route.place) == :scratch or model.is_null_device(kiosk, route.place))
-        and every folder in route.made { model.storage(kiosk, folder) == :scratch }
-    }
-  }
-
-  // A file that's in the right storage, and at the same place at both starts, always passes, unless
-  // it has to be erased and leaves a folder behind.
+  // For a file that's at the same place at both starts, that's also enough, unless the need is
+  // `erase` and leaves a folder behind.
   claim {
     before = route_of(kiosk, need, :first)
     after = route_of(kiosk, need, :restart)
@@ -85,17 +54,46 @@ pub fn check(kiosk: Kiosk, need: Need) -> List<Finding> {
     }
   }
 
-  // What survives is found by the same path afterward.
+  // `survive`: what's written is found by the same path after a restart.
   claim if result.is_empty() and need.kind == :survive {
     route_of(kiosk, need, :first).place == route_of(kiosk, need, :restart).place
   }
 
-  // A read never passes by finding something that was staged in scratch space.
+  // `erase`: passenger data lands only in scratch space or the null device, and nothing that's made
+  // on the way outlasts a restart.
+  claim if need.kind == :erase and result.is_empty() {
+    every start: Start {
+      route = route_of(kiosk, need, start)
+      (model.storage(kiosk, route.place) == :scratch or model.is_null_device(kiosk, route.place))
+        and every folder in route.made { model.storage(kiosk, folder) == :scratch }
+    }
+  }
+
+  // `read`: all that it finds in scratch space after a restart is an area's top folder, the null
+  // device or something that a step made. That a step's file doesn't stand in for a staged one is
+  // `harms.nothing_read_is_wiped`.
   claim if result.is_empty() and need.kind == :read and not need.makes_folders {
     place = meaning.landing(kiosk, need, :restart).place
     model.storage(kiosk, place) != :scratch
       or model.is_made(kiosk, place)
       or any it in kiosk.attachments { it.point == place }
+  }
+
+  // Any write: the only device that it may end at is /dev/null, and not if it has to survive.
+  claim every start: Start {
+    walk = meaning.landing(kiosk, need, start)
+    if result.is_empty() and need.kind != :read and walk.end == :found(:special) {
+      walk.place == model.dev_null() and kiosk.has_null_device and need.kind != :survive
+    }
+  }
+
+  // Nor does it pass in /dev, except at the null device or in scratch space at /dev/shm.
+  claim every start: Start {
+    place = meaning.landing(kiosk, need, start).place
+    if result.is_empty() and need.kind != :read and model.is_within(place, ["dev"]) {
+      model.is_null_device(kiosk, place)
+        or (model.is_within(place, ["dev", "shm"]) and model.storage(kiosk, place) == :scratch)
+    }
   }
 
   findings = check_at(kiosk, need, :first) + check_at(kiosk, need, :restart)
@@ -114,7 +112,9 @@ pub fn check(kiosk: Kiosk, need: Need) -> List<Finding> {
   findings
 }
 
-// The spec's words for each need.
+// Says where each kind of need may end, as `meaning.suits` does, but with one line for each kind
+// and about the code's own route. It's a second opinion: `check` is proved against both, so a slip
+// in either fails the proof. So neither should be written in terms of the other.
 spec fn meets(kiosk: Kiosk, kind: Kind, start: Start, route: Route) -> Bool {
   can_write = route.end is :vacant | :found(:file) | :found(:folder)
     and not model.is_among_devices(kiosk, route.place)
