@@ -1,12 +1,13 @@
 // Words the survey's results for an engineer.
 import system
 import ./assembly { Hidden, Unattached }
+import ./findings { Fault, Finding }
 import ./kiosk { Kiosk, Start }
 import ./needs { Need }
 import ./routes { Hop, Route }
 import ./startup { FailedStep }
 import ./tree { path_of }
-import ./verdicts { Fault, Finding }
+import ./verdicts
 
 // Returns one line for a need that's met, and each failing route for one that isn't.
 pub fn of_need(kiosk: Kiosk, need: Need, findings: [Finding]) -> Text {

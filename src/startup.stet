@@ -1,13 +1,13 @@
 // Runs the startup steps on the imagined kiosk, both at the first start and after a restart.
 part proofs/starts
 
+import ./findings { Fault, Finding }
 import ./kiosk { Kiosk, Start }
 import ./meaning
 import ./model { Name, Spot, Walk }
 import ./routes { Following, Route }
 import ./steps { Step }
 import ./tree { Entry, Place }
-import ./verdicts { Fault, Finding }
 
 // There's a finding for each start at which the step fails.
 pub data FailedStep { step: Step, findings: List<Finding> }

@@ -1,31 +1,13 @@
 // Checks a need against where its path leads, both at the first start and after a restart.
 part proofs/contents
 
+import ./findings { Fault, Finding }
 import ./kiosk { Kiosk, Start, Storage }
 import ./meaning
 import ./model { Name }
 import ./needs { Kind, Need }
-import ./routes { Obstacle, Route }
+import ./routes { Route }
 import ./tree { Place }
-
-pub type Fault =
-  | blocked(Obstacle)
-  | missing        // There's nothing to read.
-  | new_file       // What's read has only the name of the file that was staged.
-  | is_folder      // The need is for a file.
-  | special        // A device, a pipe or a socket may send what's written anywhere.
-  | among_devices  // So may any name in /dev, whatever is staged there.
-  | read_only
-  | wiped
-  | discarded  // What's written to the null device can't be found again.
-  | kept
-  | folder_kept         // The path ends in scratch space, but mkdir leaves a folder on the way.
-  | moved(from: Place)  // The path no longer leads to what was written before the restart.
-  | occupied            // A startup step finds something else where it would make an entry.
-  | uncopyable
-
-// `via` is set if the route starts at something inside the need's folder, and not at its path.
-pub data Finding { start: Start, route: Route, fault: Fault, via: Place? = none }
 
 // Returns what's wrong, so the need is met if there are no findings.
 pub fn check(kiosk: Kiosk, need: Need) -> List<Finding> {
