@@ -6,11 +6,11 @@ pub table Mistake | description: Str {
   bad_quoting     | "a quote or an escape is unfinished or invalid"
   invisible       | `the line has an invisible character (if it's meant, write it as in $'\u00a0')`
   lone_return     | "a line has to end with LF or CR LF, and not with CR alone"
-  unknown_need    | "expected survive, erase, write or read"
-  no_path         | "expected a path after the need"
-  wildcard        | "a path can't have a wildcard (* or ?), so give the folder a need instead"
   relative_path   | "the path has to start with /"
   zero_byte       | "a path can't have a zero byte"
+  unknown_need    | "expected survive, erase, write or read"
+  no_path         | "expected a path after the need"
+  need_wildcard   | "a path can't have a wildcard (* or ?), so give the folder a need instead"
   extra_words     | "only mkdir may follow the path (put quotes around a path that has spaces)"
   mkdir_to_read   | "mkdir is only for a path that's written"
   unknown_step    | "expected folder, file, link or copy"
@@ -25,11 +25,32 @@ pub table Mistake | description: Str {
 
 pub data BadLine { number: Int, mistake: Mistake }
 
-// The file needn't be UTF-8. Splitting this into lines drops a byte order mark at its start.
-pub fn text_of(contents: [u8]) -> Text { system.decode_file_name(contents) }
+// The file has only blank lines and comments.
+pub data Empty {}
+
+// Gives `parse_line` the number and the words of each line that has any, and returns its results.
+pub fn parse<T: Owned>(contents: [u8], parse_line: fn(Int, [Text]) -> T fails Mistake) -> List<T> {
+  // The file needn't be UTF-8. Splitting it into lines drops a byte order mark at its start.
+  var parsed = List<T>()
+  for index, line in system.decode_file_name(contents).lines() {
+    number = index + 1
+    {
+      words = words_of(line)
+      if not words.is_empty() { parsed.push(parse_line(number, words)) }
+    } catch mistake {
+      fail BadLine { number, mistake }
+    }
+  }
+
+  // The script that writes the file may have failed. A survey of no needs would pass, and with no
+  // steps, a need could pass for lack of a link.
+  if parsed.is_empty() { fail Empty {} }
+
+  parsed
+}
 
 // A blank line or a comment has none.
-pub fn words_of(line: Str) -> List<Text> {
+fn words_of(line: Str) -> List<Text> {
   if has_invisible(line) { fail Mistake.invisible }
   words = split(line) else fail Mistake.bad_quoting
 
@@ -58,9 +79,10 @@ fn is_invisible(char: Char) -> Bool {
 
 fn split(line: Str) -> List<Text>? { shlex.split(line, skip_comments: true) }
 
-pub fn path_from(word: Str) -> Text {
+// A need and a step each have their own words for a path that has a wildcard.
+pub fn path_from(word: Str, if_wildcard: Mistake) -> Text {
   path = respelled(word)
-  if path.has('*') or path.has('?') { fail Mistake.wildcard }
+  if path.has('*') or path.has('?') { fail if_wildcard }
   if not path.starts_with("/") { fail Mistake.relative_path }
   if path.has(0) { fail Mistake.zero_byte }
 

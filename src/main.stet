@@ -120,22 +120,14 @@ fn main() -> u8 {
   claim before survey(_, planned, _) { planned.size > 0 or steps.parse never called }
 
   options = cli.read<Options>("kiosk-survey", reject_repeats: true) catch e { return cli.report(e) }
-  stated = needs.parse(io.read(options.needs.path())) catch e {
-    return match e {
-      lines.BadLine(bad) => refuse(options.needs, bad)
-      needs.NoNeeds(_) => complain("{options.needs.text()}: the file has no needs")
-      io.Error(cause) => complain("{cause}")
-    }
+  stated = read_lines(options.needs, "needs", contents => needs.parse(contents)) catch e {
+    return complain(e.message)
   }
 
   var planned = List<Step>()
   if options.startup is some(file) {
-    planned = steps.parse(file.text(), io.read(file.path())) catch e {
-      return match e {
-        lines.BadLine(bad) => refuse(file, bad)
-        steps.NoSteps(_) => complain("{file.text()}: the file has no steps")
-        io.Error(cause) => complain("{cause}")
-      }
+    planned = read_lines(file, "steps", contents => steps.parse(file.text(), contents)) catch e {
+      return complain(e.message)
     }
   }
 
@@ -144,8 +136,23 @@ fn main() -> u8 {
   if outcome.has_passed { 0 } else { 1 }
 }
 
-fn refuse(file: cli.File, bad: lines.BadLine) -> u8 {
-  complain("{file.text()}:{bad.number}: {bad.mistake.description}")
+data Unusable { message: Text }
+
+// Reads the file of needs or of steps, as `noun` says, and words whatever is wrong with it.
+fn read_lines<T: Owned>(
+  file: cli.File,
+  noun: Str,
+  parse: fn([u8]) -> List<T> fails lines.BadLine | lines.Empty,
+) -> List<T> {
+  parse(io.read(file.path())) catch e {
+    message = match e {
+      lines.BadLine(bad) => "{file.text()}:{bad.number}: {bad.mistake.description}"
+      lines.Empty(_) => "{file.text()}: the file has no {noun}"
+      io.Error(cause) => "{cause}"
+    }
+
+    fail Unusable { message }
+  }
 }
 
 fn complain(message: Str) -> u8 {

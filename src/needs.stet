@@ -1,5 +1,5 @@
 // The file of needs, which has a line for each of the application's paths, as in `erase /tmp/scan`.
-import ./lines { BadLine, Mistake }
+import ./lines { Mistake }
 
 pub type Kind =
   | survive  // It's written, and has to be there after a restart.
@@ -11,8 +11,6 @@ pub type Kind =
 // that the application does what `mkdir -p` does before it writes.
 pub data Need { kind: Kind, path: Text, makes_folders: Bool = false }
 
-pub data NoNeeds {}
-
 pub fn parse(contents: [u8]) -> List<Need> {
   claim if succeeds { result.size > 0 }
 
@@ -21,23 +19,14 @@ pub fn parse(contents: [u8]) -> List<Need> {
     every need in result { not need.path.has('*') and not need.path.has('?') }
   }
 
-  var needs = List<Need>()
-  for index, line in lines.text_of(contents).lines() {
-    need = parse_line(line) catch mistake { fail BadLine { number: index + 1, mistake } }
-    if need is some(stated) { needs.push(stated) }
-  }
-
-  // The script that writes the file may have failed, and a survey of nothing would pass.
-  if needs.is_empty() { fail NoNeeds {} }
-
-  needs
+  lines.parse(contents, (_, words) => need_from(words))
 }
 
-// Returns none for a blank line or a comment.
-fn parse_line(line: Str) -> Need? {
-  words = lines.words_of(line)
-  kind = Kind.from_name(try words.first()) else fail Mistake.unknown_need
-  path = lines.path_from(words.get(1) else fail Mistake.no_path)
+fn need_from(words: [Text]) -> Need {
+  require not words.is_empty()
+
+  kind = Kind.from_name(words[0]) else fail Mistake.unknown_need
+  path = lines.path_from(words.get(1) else fail Mistake.no_path, if_wildcard: :need_wildcard)
 
   makes_folders = words.size > 2
   if makes_folders and words[2..] != ["mkdir"] { fail Mistake.extra_words }

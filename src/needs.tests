@@ -1,4 +1,5 @@
 import system
+import ./lines { BadLine, Empty }
 import ./samples { invisible_chars }
 
 test "needs are read in order, past comments and blank lines" {
@@ -22,7 +23,7 @@ test "a mistake is reported with its line" {
   expect parse("\nkeep /a") fails BadLine { number: 2, mistake: :unknown_need }
   expect parse("erase") fails BadLine { number: 1, mistake: :no_path }
   expect parse("erase tmp/a") fails BadLine { number: 1, mistake: :relative_path }
-  expect parse("erase *.jpg") fails BadLine { number: 1, mistake: :wildcard }
+  expect parse("erase *.jpg") fails BadLine { number: 1, mistake: :need_wildcard }
   expect parse("erase ''") fails BadLine { number: 1, mistake: :relative_path }
   expect parse("erase '/a") fails BadLine { number: 1, mistake: :bad_quoting }
   expect parse(concat(["erase /a", [0]])) fails BadLine { number: 1, mistake: :zero_byte }
@@ -66,7 +67,7 @@ test "every need is read as it was written, whatever bytes its path has" (lines:
   }
 
   if lines.is_empty() {
-    expect parse(contents) fails NoNeeds {}
+    expect parse(contents) fails Empty {}
     return
   }
 
@@ -118,7 +119,7 @@ test "of all the bytes that a path can have, just * and ? are refused, however t
       for (before, after) in [("/", ""), ("/a", "b/c mkdir")] {
         contents = concat(["read /  # *?\nerase {before}", spelling, after])
         if byte is '*' | '?' {
-          expect parse(contents) fails BadLine { number: 2, mistake: :wildcard }
+          expect parse(contents) fails BadLine { number: 2, mistake: :need_wildcard }
         } else {
           expect system.raw_name_bytes(parse(contents)[1].path)[before.size] == byte
         }
@@ -145,7 +146,7 @@ test "no need is dropped in silence, however the lines end" (lines: List<Line>) 
   needs = parse(contents) catch e {
     match e {
       BadLine(_) => expect lines.any(line => line.ending == :cr)
-      NoNeeds(_) => expect lines.all(line => not line.has_need)
+      Empty(_) => expect lines.all(line => not line.has_need)
     }
 
     return

@@ -1,6 +1,6 @@
 // The file of startup steps, which has a line for each thing that the kiosk makes at each start, as
 // in `folder /run/lock`.
-import ./lines { BadLine, Mistake }
+import ./lines { Mistake }
 import ./model
 import ./routes
 
@@ -8,8 +8,6 @@ pub type Action = folder | file | link(target: Text) | copy_of(source: Text)
 
 // `origin` is the file's name and the line, as in steps:2, and is only for reports.
 pub data Step { origin: Text, path: Text, action: Action }
-
-pub data NoSteps {}
 
 pub fn parse(file_name: Str, contents: [u8]) -> List<Step> {
   // Linux could make each link that's read.
@@ -19,43 +17,28 @@ pub fn parse(file_name: Str, contents: [u8]) -> List<Step> {
     }
   }
 
-  var steps = List<Step>()
-  for index, line in lines.text_of(contents).lines() {
-    number = index + 1
-    step = parse_line("{file_name}:{number}", line) catch mistake {
-      // The advice that a need gets about a wildcard doesn't suit a step.
-      fail BadLine { number, mistake: if mistake == :wildcard { :step_wildcard } else { mistake } }
-    }
-
-    if step is some(stated) { steps.push(stated) }
-  }
-
-  // The script that writes the file may have failed, and a need can pass for lack of a link.
-  if steps.is_empty() { fail NoSteps {} }
-
-  steps
+  lines.parse(contents, (number, words) => step_from("{file_name}:{number}", words))
 }
 
-// Returns none for a blank line or a comment.
-fn parse_line(origin: Str, line: Str) -> Step? {
-  words = lines.words_of(line)
+fn step_from(origin: Str, words: [Text]) -> Step {
   action: Action = match words {
-    [] => return none
     ["folder", _] => :folder
     ["file", _] => :file
     ["link", _, target] => :link(target_from(target))
-    ["copy", _, source] => :copy_of(lines.path_from(source))
+    ["copy", _, source] => :copy_of(path_from(source))
     ["folder" | "file", ..] => fail Mistake.not_one_path
     ["link", ..] => fail Mistake.not_link_words
     ["copy", ..] => fail Mistake.not_copy_words
     else => fail Mistake.unknown_step
   }
 
-  path = lines.path_from(words[1])
+  path = path_from(words[1])
   if action is :file | :link(_) and path.ends_with("/") { fail Mistake.final_slash }
 
   Step { origin, path, action }
 }
+
+fn path_from(word: Str) -> Text { lines.path_from(word, if_wildcard: :step_wildcard) }
 
 fn target_from(word: Str) -> Text {
   if word.is_empty() { fail Mistake.empty_target }

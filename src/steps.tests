@@ -1,4 +1,5 @@
 import system
+import ./lines { BadLine, Empty }
 
 test "steps are read in order, with their lines, past comments and blank lines" {
   contents = "\u{feff}# Locks\nfolder /run/lock/  # why?\r\n\n file '/run/a b'\nlink /run/c ../*"
@@ -15,7 +16,7 @@ test "either of a copy's paths may end in a slash" {
 }
 
 test "a file has to have a step" {
-  expect parse("steps", each("", "# None yet\n\n")) fails NoSteps {}
+  expect parse("steps", each("", "# None yet\n\n")) fails Empty {}
 }
 
 test "a mistake is reported with its line" {
