@@ -8,18 +8,15 @@ root, so a named pipe stands in for each, including the null device.
 """
 import contextlib, ctypes, errno, itertools, multiprocessing, os, random, re, shutil, stat, struct, subprocess, sys
 from collections import Counter
+from typing import NamedTuple
 
-KIOSKS, NEEDS_EACH, STEPS_EACH, NEEDS_AFTER_STEPS = 500, 80, 12, 25
-KIOSKS_WITH_DEVICES, KIOSKS_WITH_WRITABLE_ROOTS = 100, 200
 SYS_OPENAT2, RESOLVE_IN_ROOT = 437, 0x10
 FOLDER = os.O_PATH | os.O_DIRECTORY
 STARTS = ["first", "restart"]
-ALLOWED = {
-    "survive": ["persistent"],
-    "erase": ["scratch"],
-    "write": ["persistent", "scratch"],
-    "read": ["system", "persistent", "scratch"],
-}
+STORAGES = ["system", "persistent", "scratch"]
+NEED_KINDS = ["survive", "erase", "write", "read"]
+ACTIONS = ["folder", "file", "link", "copy"]
+WRITABLE_IN = {"survive": ["persistent"], "erase": ["scratch"], "write": ["persistent", "scratch"]}
 libc = ctypes.CDLL(None, use_errno=True)
 
 
@@ -131,7 +128,7 @@ class Kiosk:
         if place and os.path.isdir(start + place) == is_folder:
             if kind != "read" and entry_at(start + place) == "device":
                 return place if place == self.null_device and kind != "survive" else None
-            return place if self.storage(place) in ALLOWED[kind] else None
+            return place if kind == "read" or self.storage(place) in WRITABLE_IN[kind] else None
 
     def may_be_device(self, place):
         is_shared_memory = is_within(place, "/dev/shm") and self.storage(place) == "scratch"
@@ -267,41 +264,100 @@ class Kiosk:
         return failed
 
 
-class Rng(random.Random):
-    """The later seeds give kiosks with devices, and with paths that often lead to one. The last
-    of them also have /dev/shm, and a root that can be written."""
-
-    def __init__(self, seed):
-        super().__init__(seed)
-        self.has_devices = seed >= KIOSKS
-        self.names = ["a", "dev", "null"] if self.has_devices else ["a", "b", "c"]
-        self.root = "system"
-        if seed >= KIOSKS + KIOSKS_WITH_DEVICES:
-            self.names = ["dev", "null", "shm"]
-            self.root = self.choice(["persistent", "persistent", "scratch"])
+class Family(NamedTuple):
+    count: int  # This many of the kiosks are drawn from it.
+    names: list  # Paths and staged folders have only these few names, so that they often meet.
+    aims_at_dev: bool = False  # Three paths in ten lead into /dev.
+    has_writable_root: bool = False
 
 
-def random_path(rng):
-    if rng.has_devices and rng.random() < 0.3:
-        return rng.choice(["", "../"]) + "dev/" + ("null" if rng.root == "system" else rng.choice(rng.names))
-    names = rng.names * 4 + ["..", "..", ".", ""]
-    return "/".join(rng.choices(names, k=rng.choice([1, 1, 1, 2, 2, 3, 5]))) or "."
+FAMILIES = [
+    Family(500, ["a", "b", "c"]),  # These have links across areas, and no devices.
+    Family(100, ["a", "dev", "null"], aims_at_dev=True),  # These have the null device, and others.
+    Family(200, ["dev", "null", "shm"], aims_at_dev=True, has_writable_root=True),  # These write in /dev.
+]
+NEEDS_BEFORE_STEPS, STEPS_EACH, NEEDS_AFTER_STEPS = 80, 12, 25
 
 
-def stage(rng, folder, depth=0):
-    os.mkdir(folder)
-    for name in rng.names:
-        path, roll = f"{folder}/{name}", rng.random()
-        if name == "null" and rng.random() < 0.7:
-            if roll < 0.3:
-                os.mkfifo(path)
-        elif roll < 0.55 - 0.2 * depth:
-            stage(rng, path, depth + 1)
-        elif roll < 0.8 - 0.2 * depth:
-            os.symlink(rng.choice(["", "/"]) + random_path(rng), path)
-        elif roll < 0.9 - 0.2 * depth:
-            with open(path, "w") as file:
-                file.write("staged")
+class Draw:
+    """Makes every random choice for one kiosk of a family."""
+
+    def __init__(self, family, seed):
+        self.family, self.rng = family, random.Random(seed)
+
+    def storages(self):
+        """Returns the kinds of five areas, starting with the root's."""
+        root = self.rng.choice(["persistent", "persistent", "scratch"]) if self.family.has_writable_root else "system"
+        return [root] + self.rng.sample(STORAGES * 2, 4)
+
+    def path(self):
+        rng, family = self.rng, self.family
+        if family.aims_at_dev and rng.random() < 0.3:
+            return rng.choice(["", "../"]) + "dev/" + (rng.choice(family.names) if family.has_writable_root else "null")
+        names = family.names * 4 + ["..", "..", ".", ""]
+        return "/".join(rng.choices(names, k=rng.choice([1, 1, 1, 2, 2, 3, 5]))) or "."
+
+    def path_in(self, kiosk):
+        return self.rng.choice(["", *kiosk.areas]) + "/" + self.path()
+
+    def stage(self, folder, depth=0):
+        os.mkdir(folder)
+        for name in self.family.names:
+            path, roll = f"{folder}/{name}", self.rng.random()
+            if name == "null" and self.rng.random() < 0.7:
+                if roll < 0.3:
+                    os.mkfifo(path)
+            elif roll < 0.55 - 0.2 * depth:
+                self.stage(path, depth + 1)
+            elif roll < 0.8 - 0.2 * depth:
+                os.symlink(self.rng.choice(["", "/"]) + self.path(), path)
+            elif roll < 0.9 - 0.2 * depth:
+                with open(path, "w") as file:
+                    file.write("staged")
+
+    def point(self, kiosk):
+        """Nearly always returns a point where an area can be attached, or None if it finds none."""
+        choices = ["/" + self.path() for _ in range(20)]
+        if self.rng.random() < 0.97:
+            choices = [choice for choice in choices if kiosk.resolve_point(choice)]
+        return choices[0] if choices else None
+
+    def needs(self, kiosk, count):
+        needs = []
+        for kind in self.rng.choices(NEED_KINDS, k=count):
+            path = self.path_in(kiosk) + self.rng.choice(["", "", "/"])
+            needs.append((kind, path, kind != "read" and self.rng.random() < 0.4))
+        return needs
+
+    def crossing_needs(self, kiosk):
+        """Few random needs make a folder in one area and end in another, so these go from each to each."""
+        needs = []
+        for source, target in itertools.permutations(kiosk.areas, 2):
+            out, back = (self.rng.choice(["new", self.path()]) for _ in range(2))
+            path = f"{source}/{out}{'/..' * 8}{target}/{back}"
+            needs.append((self.rng.choice(["erase", "erase", "survive", "write"]), path, True))
+        return needs
+
+    def step(self, kiosk, kept):
+        rng = self.rng
+        action, path = rng.choice(ACTIONS), self.path_in(kiosk)
+        # Most random paths are blocked, so these start from something that's there.
+        places = ["/" + it for it in sorted(entries_below("first"))]
+        links = [step[1] for step in kept if step[0] == "link"]
+        if places and rng.random() < 0.6:
+            path = rng.choice(rng.choice([places, links or places])) + rng.choice(["", "/new", "/" + self.path()])
+        if action == "folder":
+            return action, path
+        if action == "copy":
+            system = [it for it in places if kiosk.storage(it) == "system" and entry_at("first" + it) != "file"]
+            return action, path, rng.choice(system if system and rng.random() < 0.8 else [self.path_in(kiosk)])
+        path = path.rstrip("/") or "/."
+        if action == "file":
+            return action, path
+        if kiosk.staged_links and rng.random() < 0.3:
+            link = rng.choice(kiosk.staged_links)
+            return action, link, os.readlink("first" + link)
+        return action, path, rng.choice([self.path(), self.path_in(kiosk), rng.choice(places or ["/"])])
 
 
 def blocks(report):
@@ -348,40 +404,7 @@ def compare_limits():
     assert list(reported_verdicts(survey(["--persistent", "area", "/"], needs).stdout)) == expected
 
 
-def path_in(rng, points):
-    return rng.choice(["", *points]) + "/" + random_path(rng)
-
-
-def random_needs(rng, kiosk, count):
-    needs = []
-    for kind in rng.choices(list(ALLOWED), k=count):
-        path = path_in(rng, kiosk.areas) + rng.choice(["", "", "/"])
-        needs.append((kind, path, kind != "read" and rng.random() < 0.4))
-    return needs
-
-
-def random_step(rng, kiosk, kept):
-    action, path = rng.choice(["folder", "file", "link", "copy"]), path_in(rng, kiosk.areas)
-    # Most random paths are blocked, so these start from something that's there.
-    places = ["/" + it for it in sorted(entries_below("first"))]
-    links = [step[1] for step in kept if step[0] == "link"]
-    if places and rng.random() < 0.6:
-        path = rng.choice(rng.choice([places, links or places])) + rng.choice(["", "/new", "/" + random_path(rng)])
-    if action == "folder":
-        return action, path
-    if action == "copy":
-        system = [it for it in places if kiosk.storage(it) == "system" and entry_at("first" + it) != "file"]
-        return action, path, rng.choice(system if system and rng.random() < 0.8 else [path_in(rng, kiosk.areas)])
-    path = path.rstrip("/") or "/."
-    if action == "file":
-        return action, path
-    if kiosk.staged_links and rng.random() < 0.3:
-        link = rng.choice(kiosk.staged_links)
-        return action, link, os.readlink("first" + link)
-    return action, path, rng.choice([random_path(rng), path_in(rng, kiosk.areas), rng.choice(places or ["/"])])
-
-
-def compare_steps(rng, kiosk, arguments, tally):
+def compare_steps(draw, kiosk, arguments, tally):
     """Keeps the steps that succeed, and tries each of the others after those that came before it."""
     kept, with_steps = [], [*arguments, "--startup", "steps"]
 
@@ -390,7 +413,7 @@ def compare_steps(rng, kiosk, arguments, tally):
             file.writelines(" ".join(step) + "\n" for step in steps)
 
     for _ in range(STEPS_EACH):
-        step = random_step(rng, kiosk, kept)
+        step = draw.step(kiosk, kept)
         failed = kiosk.run_step(step)
         tally[f"{step[0]} fails {failed}" if failed else f"{step[0]} ok"] += 1
         if not failed:
@@ -404,40 +427,34 @@ def compare_steps(rng, kiosk, arguments, tally):
         tally["wiped link"] += run.stdout.count("this link isn't there after a restart")
 
     write_steps(kept)
-    needs = random_needs(rng, kiosk, NEEDS_AFTER_STEPS) + [("read", point + "/", False) for point in kiosk.areas]
+    needs = draw.needs(kiosk, NEEDS_AFTER_STEPS) + [("read", point + "/", False) for point in kiosk.areas]
     run = survey(with_steps if kept else arguments, needs)
     compare_needs(kiosk, needs, run, tally)
     tally["new file"] += run.stdout.count("a step only makes a new file")
     tally["made links"] += run.stdout.count(", made by steps:")
 
 
-def compare(rng, tally, step_tally):
+def assemble(draw):
+    """Stages and attaches the areas. Returns the kiosk, the program's options, and whether all were attached."""
     kiosk, arguments, is_attachable = Kiosk(), [], True
-    for number, storage in enumerate([rng.root] + rng.sample(ALLOWED["read"] * 2, 4)):
-        staged, point = f"area{number}", "/"
-        stage(rng, staged)
-        if number == 0:
-            kiosk.attach(storage, staged, point)
+    for number, storage in enumerate(draw.storages()):
+        staged = f"area{number}"
+        draw.stage(staged)
+        point = draw.point(kiosk) if kiosk.areas else "/"
+        if not point:
+            continue
+        if place := kiosk.resolve_point(point):
+            kiosk.attach(storage, staged, place)
         else:
-            choices = ["/" + random_path(rng) for _ in range(20)]
-            if rng.random() < 0.97:
-                choices = [choice for choice in choices if kiosk.resolve_point(choice)]
-            if not choices:
-                continue
-            point = choices[0]
-            if place := kiosk.resolve_point(point):
-                kiosk.attach(storage, staged, place)
-            else:
-                is_attachable = False
+            is_attachable = False
         arguments += [f"--{storage}", staged, point]
     kiosk.provide_null_device()
+    return kiosk, arguments, is_attachable
 
-    needs = random_needs(rng, kiosk, NEEDS_EACH)
-    # Few of those make a folder in one area and end in another, so these go from each to each.
-    for source, target in itertools.permutations(kiosk.areas, 2):
-        out, back = (rng.choice(["new", random_path(rng)]) for _ in range(2))
-        path = f"{source}/{out}{'/..' * 8}{target}/{back}"
-        needs.append((rng.choice(["erase", "erase", "survive", "write"]), path, True))
+
+def compare(draw, tally, step_tally):
+    kiosk, arguments, is_attachable = assemble(draw)
+    needs = draw.needs(kiosk, NEEDS_BEFORE_STEPS) + draw.crossing_needs(kiosk)
     run = survey(arguments, needs)
     if not is_attachable:
         assert run.returncode == 1 and run.stdout.startswith("FAIL  attach"), run
@@ -445,7 +462,7 @@ def compare(rng, tally, step_tally):
         return
 
     compare_needs(kiosk, needs, run, tally)
-    compare_steps(rng, kiosk, arguments, step_tally)
+    compare_steps(draw, kiosk, arguments, step_tally)
 
 
 def compare_needs(kiosk, needs, run, tally):
@@ -470,12 +487,12 @@ def compare_needs(kiosk, needs, run, tally):
     tally["shared memory"] += len(re.findall(r"^ok +(?:erase|write) .* -> /dev/shm", run.stdout, re.M))
 
 
-def compare_seed(seed):
+def compare_seed(seed, family):
     tally, step_tally = Counter(), Counter()
     os.mkdir(f"seed{seed}")
     with contextlib.chdir(f"seed{seed}"):
         try:
-            compare(Rng(seed), tally, step_tally)
+            compare(Draw(family, seed), tally, step_tally)
         except AssertionError as difference:
             raise AssertionError(f"seed {seed}: {difference}") from None
     shutil.rmtree(f"seed{seed}")
@@ -491,8 +508,9 @@ except OSError as error:
 
 compare_limits()
 
+family_of_each = [family for family in FAMILIES for _ in range(family.count)]
 with multiprocessing.get_context("fork").Pool(4) as pool:
-    tallies = list(pool.imap(compare_seed, range(KIOSKS + KIOSKS_WITH_DEVICES + KIOSKS_WITH_WRITABLE_ROOTS)))
+    tallies = pool.starmap(compare_seed, enumerate(family_of_each), chunksize=1)
 tally, step_tally = (sum(each, Counter()) for each in zip(*tallies))
 
 # The kiosks have to be varied enough to mean something.
@@ -501,9 +519,9 @@ assert tally["hidden"] > 100 and tally["can't attach"] > 5
 assert tally["lost"] > 100 and tally["left behind"] > 20
 assert all(it[end] > 20 for it in [tally, step_tally] for end in ["null device", "thrown away", "other device"])
 assert all(it[end] > 20 for it in [tally, step_tally] for end in ["in /dev", "shared memory"])
-assert all(tally[f"{kind} ok"] > 50 and tally[f"{kind} fails ['restart']"] > 0 for kind in ALLOWED)
+assert all(tally[f"{kind} ok"] > 50 and tally[f"{kind} fails ['restart']"] > 0 for kind in NEED_KINDS)
 assert step_tally["wiped link"] > 50 and step_tally["made links"] > 100 and step_tally["lost"] > 100
 assert step_tally["new file"] > 20
-for action in ["folder", "file", "link", "copy"]:
+for action in ACTIONS:
     assert step_tally[f"{action} ok"] > 50
     assert all(step_tally[f"{action} fails {starts}"] > 0 for starts in [["first"], ["restart"], STARTS])
