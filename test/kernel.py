@@ -5,10 +5,12 @@ Each kiosk is copied into two plain folders, one for each start. The writes are 
 there, by openat2 with RESOLVE_IN_ROOT, which has the kernel treat that folder as /. Each kiosk is
 then given startup steps, which are really run, and is compared again. Making a device takes
 root, so a named pipe stands in for each, including the null device.
+
+In order, this has: `Kiosk`, which asks the kernel; `FAMILIES` and `Draw`, which say what's drawn;
+the readers of the program's report; the comparisons; and `check_variety`.
 """
 import contextlib, ctypes, errno, itertools, multiprocessing, os, random, re, shutil, stat, struct, subprocess, sys
-from collections import Counter
-from typing import NamedTuple
+from dataclasses import dataclass, field
 
 SYS_OPENAT2, RESOLVE_IN_ROOT = 437, 0x10
 FOLDER = os.O_PATH | os.O_DIRECTORY
@@ -77,6 +79,8 @@ def relink(link, target):
 
 
 class Kiosk:
+    """A kiosk as two real folders, which are named for the starts."""
+
     def __init__(self):
         self.areas, self.hidden = {}, []  # An area is its storage and its folder, by its point.
         self.staged_links = []  # These are the ones in scratch space.
@@ -118,8 +122,9 @@ class Kiosk:
                 if not entry_at(f"{start}/dev/null"):
                     os.mkfifo(f"{start}/dev/null")
 
-    def use(self, start, kind, path, is_folder):
-        """Reads or writes a path, and returns where that landed if it meets the need."""
+    def open_path(self, start, kind, path, is_folder):
+        """Really reads or writes one path, for a need or a step. Returns where that landed, if it's
+        the right kind of entry and of storage."""
         place = land(start, path)
         if place is None and kind != "read" and not is_folder:
             place = land(start, path, os.O_WRONLY | os.O_CREAT)
@@ -134,9 +139,10 @@ class Kiosk:
         is_shared_memory = is_within(place, "/dev/shm") and self.storage(place) == "scratch"
         return is_within(place, "/dev") and place != self.null_device and not is_shared_memory
 
-    def meet(self, start, kind, path, is_folder):
-        """Like `use`, with the rules that hold for a need but not for a step."""
-        place = self.use(start, kind, path, is_folder)
+    def open_for_need(self, start, kind, path, is_folder):
+        """Adds to `open_path` the two rules that a step doesn't have: nothing is read from a file
+        that a restart empties, and nothing is written where Linux may have a device."""
+        place = self.open_path(start, kind, path, is_folder)
         if kind == "read":
             return None if place and start == "restart" and is_emptied(place) else place
         return None if place and self.may_be_device(place) else place
@@ -146,7 +152,7 @@ class Kiosk:
         for name in os.listdir(start + folder):
             path = os.path.join(folder, name)
             is_folder = land(start, path, FOLDER) is not None
-            place = self.meet(start, kind, path, is_folder)
+            place = self.open_for_need(start, kind, path, is_folder)
             if not place:
                 return False
             if is_folder and place not in seen and not self.contents_pass(start, kind, place, seen):
@@ -179,9 +185,10 @@ class Kiosk:
         return made
 
     def try_need(self, start, kind, path, makes_folders):
-        """Returns where the path landed if that meets the need, and whether it made a lasting folder."""
+        """Tries a whole need at one start: its mkdir, and then `open_for_need` on its path and on all
+        that's inside. Returns where it landed if that's all well, and whether it made a lasting folder."""
         made = self.make_folders(start, path) if makes_folders else []
-        place = self.meet(start, kind, path, path.endswith("/"))
+        place = self.open_for_need(start, kind, path, path.endswith("/"))
         for folder in reversed(made):
             os.rmdir(folder)
         if place and os.path.isdir(start + place) and not self.contents_pass(start, kind, place, set()):
@@ -222,7 +229,7 @@ class Kiosk:
                 return None
         made += self.make_folders(start, path + "/" * (action in ["folder", "copy"]))
         if action == "file":
-            place = land(start, path) or self.use(start, "write", path, False)
+            place = land(start, path) or self.open_path(start, "write", path, False)
             return place and {place: "file"}
         if action == "link":
             above, name = path.rsplit("/", 1)
@@ -264,7 +271,8 @@ class Kiosk:
         return failed
 
 
-class Family(NamedTuple):
+@dataclass
+class Family:
     count: int  # This many of the kiosks are drawn from it.
     names: list  # Paths and staged folders have only these few names, so that they often meet.
     aims_at_dev: bool = False  # Three paths in ten lead into /dev.
@@ -404,34 +412,13 @@ def compare_limits():
     assert list(reported_verdicts(survey(["--persistent", "area", "/"], needs).stdout)) == expected
 
 
-def compare_steps(draw, kiosk, arguments, tally):
-    """Keeps the steps that succeed, and tries each of the others after those that came before it."""
-    kept, with_steps = [], [*arguments, "--startup", "steps"]
+@dataclass
+class Compared:
+    """What the program and the kernel agreed on, for `check_variety` to count."""
 
-    def write_steps(steps):
-        with open("steps", "w") as file:
-            file.writelines(" ".join(step) + "\n" for step in steps)
-
-    for _ in range(STEPS_EACH):
-        step = draw.step(kiosk, kept)
-        failed = kiosk.run_step(step)
-        tally[f"{step[0]} fails {failed}" if failed else f"{step[0]} ok"] += 1
-        if not failed:
-            kept.append(step)
-            continue
-        write_steps([*kept, step])
-        run = survey(with_steps, [("read", "/", False)])
-        assert run.returncode == 1, (kept, step, run)
-        assert run.stdout.startswith(f"FAIL  steps:{len(kept) + 1}: {' '.join(step)}\n"), (kept, step, run)
-        assert list(reported_verdicts(run.stdout)) == [failed], (kept, step, failed, run)
-        tally["wiped link"] += run.stdout.count("this link isn't there after a restart")
-
-    write_steps(kept)
-    needs = draw.needs(kiosk, NEEDS_AFTER_STEPS) + [("read", point + "/", False) for point in kiosk.areas]
-    run = survey(with_steps if kept else arguments, needs)
-    compare_needs(kiosk, needs, run, tally)
-    tally["new file"] += run.stdout.count("a step only makes a new file")
-    tally["made links"] += run.stdout.count(", made by steps:")
+    reports: list = field(default_factory=list)
+    outcomes: list = field(default_factory=list)  # Each is a kind of need or step, and the starts that fail.
+    lost: list = field(default_factory=list)
 
 
 def assemble(draw):
@@ -452,51 +439,115 @@ def assemble(draw):
     return kiosk, arguments, is_attachable
 
 
-def compare(draw, tally, step_tally):
-    kiosk, arguments, is_attachable = assemble(draw)
-    needs = draw.needs(kiosk, NEEDS_BEFORE_STEPS) + draw.crossing_needs(kiosk)
+def compare_needs(kiosk, arguments, needs, compared):
     run = survey(arguments, needs)
-    if not is_attachable:
-        assert run.returncode == 1 and run.stdout.startswith("FAIL  attach"), run
-        tally["can't attach"] += 1
-        return
-
-    compare_needs(kiosk, needs, run, tally)
-    compare_steps(draw, kiosk, arguments, step_tally)
-
-
-def compare_needs(kiosk, needs, run, tally):
     expected = [kiosk.verdict(*need) for need in needs]
     for need, verdict, reported in zip(needs, expected, reported_verdicts(run.stdout), strict=True):
         assert reported == verdict, (run.args, need, verdict, reported)
-        tally[f"{need[0]} fails {verdict}" if isinstance(verdict, list) else f"{need[0]} ok"] += 1
+        compared.outcomes.append((need[0], verdict if isinstance(verdict, list) else []))
     for (kind, path, _), block in zip(needs, blocks(run.stdout)):
         # Sorting by folder alone leaves each folder's entries in the report's order.
         lost = sorted(kiosk.losses(kind, path), key=os.path.split)
         assert sorted(reported_losses(block), key=os.path.dirname) == lost, (run.args, block, lost)
-        tally["lost"] += len(lost)
+        compared.lost += lost
     assert run.returncode == any(isinstance(verdict, list) for verdict in expected), run
     hidden = [path.rstrip("/") for path in re.findall(r"^  (area\S+)", run.stdout, re.M)]
     assert sorted(hidden) == sorted(kiosk.hidden), (run.args, hidden, kiosk.hidden)
-    tally["hidden"] += len(hidden)
-    tally["left behind"] += run.stdout.count("a folder that's made on the way is kept")
-    tally["null device"] += run.stdout.count("-> /dev/null (null device)")
-    tally["thrown away"] += run.stdout.count("what's written is thrown away")
-    tally["other device"] += run.stdout.count("this is a device, a pipe or a socket")
-    tally["in /dev"] += run.stdout.count("Linux keeps its devices here")
-    tally["shared memory"] += len(re.findall(r"^ok +(?:erase|write) .* -> /dev/shm", run.stdout, re.M))
+    compared.reports.append(run.stdout)
+
+
+def with_steps(arguments, steps):
+    """Writes the file of steps, and adds the option for it if there are any."""
+    with open("steps", "w") as file:
+        file.writelines(" ".join(step) + "\n" for step in steps)
+    return [*arguments, "--startup", "steps"] if steps else arguments
+
+
+def compare_steps(draw, kiosk, arguments, compared):
+    """Returns the steps that succeed, and tries each of the others after those that came before it."""
+    kept = []
+    for _ in range(STEPS_EACH):
+        step = draw.step(kiosk, kept)
+        failed = kiosk.run_step(step)
+        compared.outcomes.append((step[0], failed))
+        if not failed:
+            kept.append(step)
+            continue
+        run = survey(with_steps(arguments, [*kept, step]), [("read", "/", False)])
+        assert run.returncode == 1, (kept, step, run)
+        assert run.stdout.startswith(f"FAIL  steps:{len(kept) + 1}: {' '.join(step)}\n"), (kept, step, run)
+        assert list(reported_verdicts(run.stdout)) == [failed], (kept, step, failed, run)
+        compared.reports.append(run.stdout)
+    return kept
+
+
+def compare_kiosk(draw):
+    """Returns what was compared before the steps, of the steps themselves, and after them."""
+    before, steps, after = Compared(), Compared(), Compared()
+    kiosk, arguments, is_attachable = assemble(draw)
+    needs = draw.needs(kiosk, NEEDS_BEFORE_STEPS) + draw.crossing_needs(kiosk)
+    if is_attachable:
+        compare_needs(kiosk, arguments, needs, before)
+        kept = compare_steps(draw, kiosk, arguments, steps)
+        needs = draw.needs(kiosk, NEEDS_AFTER_STEPS) + [("read", point + "/", False) for point in kiosk.areas]
+        compare_needs(kiosk, with_steps(arguments, kept), needs, after)
+    else:
+        run = survey(arguments, needs)
+        assert run.returncode == 1 and run.stdout.startswith("FAIL  attach"), run
+        before.reports.append(run.stdout)
+    return before, steps, after
 
 
 def compare_seed(seed, family):
-    tally, step_tally = Counter(), Counter()
     os.mkdir(f"seed{seed}")
     with contextlib.chdir(f"seed{seed}"):
         try:
-            compare(Draw(family, seed), tally, step_tally)
+            compared = compare_kiosk(Draw(family, seed))
         except AssertionError as difference:
             raise AssertionError(f"seed {seed}: {difference}") from None
     shutil.rmtree(f"seed{seed}")
-    return tally, step_tally
+    return compared
+
+
+def check_variety(before, steps, after):
+    """Agreeing means little unless the kiosks are varied, so each of these has to be common enough.
+    Each argument has a `Compared` for every kiosk."""
+
+    def expect_over(threshold, what, count):
+        print(f"{count:6} {what}")
+        assert count > threshold, f"expected over {threshold}: {what}"
+
+    def matches(stage, pattern):
+        return sum(len(re.findall(pattern, report, re.M)) for it in stage for report in it.reports)
+
+    def outcomes(stage, kind, failed):
+        return sum(it.outcomes.count((kind, failed)) for it in stage)
+
+    expect_over(5, "kiosks that can't be assembled", matches(before, "^FAIL  attach"))
+    expect_over(100, "hidden entries", matches(before, "^  area"))
+    expect_over(20, "folders left behind", matches(before, "a folder that's made on the way is kept"))
+    for kind in NEED_KINDS:
+        expect_over(50, f"{kind} needs that pass", outcomes(before, kind, []))
+        expect_over(0, f"{kind} needs that fail only after a restart", outcomes(before, kind, ["restart"]))
+
+    for action in ACTIONS:
+        expect_over(50, f"{action} steps that succeed", outcomes(steps, action, []))
+        for failed in [["first"], ["restart"], STARTS]:
+            expect_over(0, f"{action} steps that fail at {failed}", outcomes(steps, action, failed))
+    expect_over(50, "steps that a wiped link blocks", matches(steps, "this link isn't there after a restart"))
+    expect_over(100, "routes through a step's link", matches(after, ", made by steps:"))
+    expect_over(20, "staged files that are only made anew", matches(after, "a step only makes a new file"))
+
+    for when, stage in [("before the steps", before), ("after the steps", after)]:
+        expect_over(100, f"lost entries {when}", sum(len(it.lost) for it in stage))
+        for what, pattern in [
+            ("needs met at the null device", r"-> /dev/null \(null device\)"),
+            ("writes that are thrown away", "what's written is thrown away"),
+            ("writes to another device", "this is a device, a pipe or a socket"),
+            ("writes that fail in /dev", "Linux keeps its devices here"),
+            ("writes that pass in /dev/shm", "^ok +(?:erase|write) .* -> /dev/shm"),
+        ]:
+            expect_over(20, f"{what} {when}", matches(stage, pattern))
 
 
 try:
@@ -510,18 +561,5 @@ compare_limits()
 
 family_of_each = [family for family in FAMILIES for _ in range(family.count)]
 with multiprocessing.get_context("fork").Pool(4) as pool:
-    tallies = pool.starmap(compare_seed, enumerate(family_of_each), chunksize=1)
-tally, step_tally = (sum(each, Counter()) for each in zip(*tallies))
-
-# The kiosks have to be varied enough to mean something.
-print(sorted(tally.items()), sorted(step_tally.items()), sep="\n")
-assert tally["hidden"] > 100 and tally["can't attach"] > 5
-assert tally["lost"] > 100 and tally["left behind"] > 20
-assert all(it[end] > 20 for it in [tally, step_tally] for end in ["null device", "thrown away", "other device"])
-assert all(it[end] > 20 for it in [tally, step_tally] for end in ["in /dev", "shared memory"])
-assert all(tally[f"{kind} ok"] > 50 and tally[f"{kind} fails ['restart']"] > 0 for kind in NEED_KINDS)
-assert step_tally["wiped link"] > 50 and step_tally["made links"] > 100 and step_tally["lost"] > 100
-assert step_tally["new file"] > 20
-for action in ACTIONS:
-    assert step_tally[f"{action} ok"] > 50
-    assert all(step_tally[f"{action} fails {starts}"] > 0 for starts in [["first"], ["restart"], STARTS])
+    compared_in_each = pool.starmap(compare_seed, enumerate(family_of_each), chunksize=1)
+check_variety(*zip(*compared_in_each))
