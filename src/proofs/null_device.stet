@@ -1,5 +1,5 @@
 // Why the null device changes nothing for a need that never reaches it.
-part of harms
+part of independence
 
 proof fn lookups_ignore_null(bare: Kiosk, kiosk: Kiosk, start: Start, spot: Spot) {
   require differ_only_in_null_device(bare, kiosk)
