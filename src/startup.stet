@@ -1,5 +1,5 @@
 // Runs the startup steps on the imagined kiosk, both at the first start and after a restart.
-part proofs/starts
+part proofs/starts, proofs/copies
 
 import ./findings { Fault, Finding }
 import ./kiosk { Kiosk, Start }
@@ -93,6 +93,20 @@ fn make_all(edit kiosk: Kiosk, items: [Item], origin: Str) {
       == model.entry(kiosk, :first, item.place)
     kiosk.make(item.place, item.entry, origin)
   }
+}
+
+spec fn has_gained(before: Kiosk, after: Kiosk, items: [Item]) -> Bool {
+  identical(after.attachments, before.attachments) and every start: Start {
+    (every item in items { model.entry(after, start, item.place) == item.entry })
+      and every spot: Spot {
+        model.entry(after, start, spot.place) == model.entry(before, start, spot.place)
+          or has_item_at(items, spot.place)
+      }
+  }
+}
+
+spec fn has_item_at(items: [Item], place: [Name]) -> Bool {
+  any item in items { item.place == place }
 }
 
 // Returns all that a step needs at one start, whether or not it's there already.

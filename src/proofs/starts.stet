@@ -1,5 +1,4 @@
-// Why a step that can run at both starts asks for the same things at each, and why a copy
-// leaves nothing out.
+// Why a step that can run at both starts asks for the same things at each.
 part of startup
 
 // A restart may have to make a folder that's staged for the first start.
@@ -120,93 +119,5 @@ proof fn step_asks_alike(kiosk: Kiosk, step: Step, place: [Name]) {
     step_wants_alike(kiosk, step, below)
     room_was_checked(kiosk, step, :first, Spot { place: below })
     room_was_checked(kiosk, step, :restart, Spot { place: below })
-  }
-}
-
-spec fn has_gained(before: Kiosk, after: Kiosk, items: [Item]) -> Bool {
-  identical(after.attachments, before.attachments) and every start: Start {
-    (every item in items { model.entry(after, start, item.place) == item.entry })
-      and every spot: Spot {
-        model.entry(after, start, spot.place) == model.entry(before, start, spot.place)
-          or has_item_at(items, spot.place)
-      }
-  }
-}
-
-spec fn has_item_at(items: [Item], place: [Name]) -> Bool {
-  any item in items { item.place == place }
-}
-
-spec fn is_all_inside(kiosk: Kiosk, top: [Name], items: [Item]) -> Bool {
-  every item in items { meaning.inside(kiosk, top, item.place) == item.entry }
-}
-
-// The way down to an entry is all folders.
-proof fn inside_has_folders_above(kiosk: Kiosk, top: [Name], below: [Name], depth: Int) {
-  require meaning.inside(kiosk, top, below) is not none, 0 < depth <= below.size
-  decreases below.size
-  claim model.entry(kiosk, :restart, top + below[..depth]) is not none
-  claim depth == below.size or model.entry(kiosk, :restart, top + below[..depth]) == :folder
-
-  if depth < below.size {
-    inside_has_folders_above(kiosk, top, below[..below.size - 1], depth)
-  }
-}
-
-// The items have the entry at `above`, and all that's inside it.
-spec fn has_all_from(kiosk: Kiosk, top: [Name], items: [Item], above: [Name]) -> Bool {
-  opaque
-  every below: Spot {
-    if model.is_within(below.place, above) and meaning.inside(kiosk, top, below.place) is not none {
-      has_item_at(items, below.place)
-    }
-  }
-}
-
-proof fn more_is_complete(kiosk: Kiosk, top: [Name], items: [Item], more: [Item], above: [Name]) {
-  require has_all_from(kiosk, top, items, above), every item in items { more.has(item) }
-  claim has_all_from(kiosk, top, more, above)
-}
-
-proof fn leaf_is_complete(kiosk: Kiosk, top: [Name], items: [Item], leaf: [Name]) {
-  require leaf.size > 0,
-    has_item_at(items, leaf),
-    model.entry(kiosk, :restart, top + leaf) != :folder
-  claim has_all_from(kiosk, top, items, leaf)
-
-  prove every below: Spot {
-    if model.is_within(below.place, leaf) and meaning.inside(kiosk, top, below.place) is not none {
-      below.place == leaf
-    }
-  } by {
-    inside_has_folders_above(kiosk, top, below.place, leaf.size)
-  }
-}
-
-proof fn folder_is_complete(
-  kiosk: Kiosk,
-  top: [Name],
-  items: [Item],
-  above: [Name],
-  names: [Text],
-) {
-  require above.size == 0 or has_item_at(items, above)
-  require every name in names { has_all_from(kiosk, top, items, above + [name]) }
-  require every name: Name {
-    names.has(name) or model.entry(kiosk, :restart, (top + above) + [name]) is none
-  }
-
-  claim has_all_from(kiosk, top, items, above)
-
-  prove every below: Spot {
-    if model.is_within(below.place, above) and meaning.inside(kiosk, top, below.place) is not none {
-      has_item_at(items, below.place)
-    }
-  } by {
-    if below.place.size > above.size {
-      name = below.place[above.size]
-      inside_has_folders_above(kiosk, top, below.place, above.size + 1)
-      prove below.place[..above.size + 1] == above + [name]
-    }
   }
 }
