@@ -89,8 +89,6 @@ fn make_all(edit kiosk: Kiosk, items: [Item], origin: Str) {
   for at, item in items {
     invariant has_gained(old kiosk, kiosk, items[..at])
 
-    prove model.entry(kiosk, :first, Spot { place: item.place }.place)
-      == model.entry(kiosk, :first, item.place)
     kiosk.make(item.place, item.entry, origin)
   }
 }
@@ -245,13 +243,15 @@ fn add_contents(edit items: List<Item>, kiosk: Kiosk, top: Place, above: Place) 
 fn route_of(kiosk: Kiosk, step: Step, start: Start) -> Route {
   claim model.agrees(result, meaning.step_landing(kiosk, step, start))
 
+  // Every step makes its path's missing folders, as `mkdir -p` does.
+  makes_folders = true
   match step.action {
     // A final slash has the last name made too. It takes the place of the first, which `follow`
     // doesn't need, so that it doesn't count toward the limit on a path's length.
     :folder | :copy_of(_) =>
-      routes.follow(kiosk, start, "{step.path.trim_prefix("/")}/", true, :lasting)
-    :file => routes.follow(kiosk, start, step.path, true, :lasting)
-    :link(_) => routes.follow(kiosk, start, step.path, true, :lasting_but_last)
+      routes.follow(kiosk, start, "{step.path.trim_prefix("/")}/", makes_folders, :lasting)
+    :file => routes.follow(kiosk, start, step.path, makes_folders, :lasting)
+    :link(_) => routes.follow(kiosk, start, step.path, makes_folders, :lasting_but_last)
   }
 }
 
