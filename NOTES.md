@@ -12,9 +12,9 @@
    again. Even then, a file is only a new one of that name, so `read` never passes by way of it.
 5. If a folder passes `read`, everything that can be opened by going down from it at the first start
    is still there after a restart.
-6. No write passes at a device, a pipe or a socket, or anywhere in /dev, except at the null device
-   or in scratch space at /dev/shm. A device in /dev/shm still fails, and so does one that's only
-   named null or was copied from /dev/null.
+6. No write passes in /dev, except at the null device or in scratch space at /dev/shm. Only
+   /dev/null can be the null device, so a write to any other device, pipe or socket fails wherever
+   it is, even one that's named null or was copied from it.
 7. Every file beneath an attachment point is listed as hidden, and no path leads to one.
 8. A startup step never changes or replaces what's already there, and never makes anything in a
    read-only area. If the steps succeed, all that they make is there at every start, at the same
@@ -44,8 +44,8 @@ These are the rules that neither SPEC.md nor README.md gives.
 - An invisible character is reported before any other mistake in its line, except an invalid escape.
   A backslash before it doesn't make it an escape. Staged names and the command line may have one.
 - A byte that isn't UTF-8 is written as itself, and `$'\xff'` is refused. The private-use characters
-  U+10FE80 to U+10FEFF have to be written as themselves too, since as `$'\U…'` they're taken for such
-  bytes.
+  U+10FE80 to U+10FEFF have to be written as themselves too, since as `$'\U…'` they're taken for
+  such bytes.
 - A `link` line's TARGET is measured once its quotes are removed, and one that's too long makes the
   line malformed.
 
@@ -58,16 +58,14 @@ These are the rules that neither SPEC.md nor README.md gives.
   was, or stops and names an entry in it.
 
 ### Judging a need
-- Each need is judged alone, and so is each start. What a need writes or makes isn't there for
-  another need, or for its own path after the restart.
-- A name can have 255 bytes and a path 4,095, as on Linux.
 - An entry inside a need's folder is followed from its own folder, so the links on the way to that
   folder don't count toward its limit of 40.
 - A device, a named pipe or a socket has no contents, so like a folder or a link it isn't lost if
   it's made again. A staged file is lost even if it's empty.
 - Each place in /dev/shm goes by its own area, so scratch space that's attached further down counts.
-- Whether there's a null device is settled after the last area is attached and before the first step.
-  So a /dev that only a step makes has none, and nor does the route of an area that can't be attached.
+- Whether there's a null device is settled after the last area is attached and before the first
+  step. So a /dev that only a step makes has none, and nor does the route of an area that can't be
+  attached.
 - Ending at the null device doesn't excuse the way there. A link to it that a restart wipes fails
   `read` of its folder, and `erase` fails if its `mkdir` leaves a folder in persistent storage.
 
@@ -84,9 +82,8 @@ These are the rules that neither SPEC.md nor README.md gives.
 - A need that's met shows where its path lands after a restart.
 - A lost link is named like a lost folder, without what it led to. If the need's own folder is lost,
   or its path has no final `/`, nothing inside it is named. Name order is that of the names' bytes.
-- A link is shown as made by the first step that made it, and only at a start at which it did. So one
-  that's also staged in scratch space has that mark only after a restart. The mark is on a route's
-  `link` lines, and not on its `ends at` line.
-- Hidden entries include folders and links, and are named as they're staged. They don't change the
-  exit code.
+- A link is shown as made by the first step that made it, and only at a start at which it did. So
+  one that's also staged in scratch space has that mark only after a restart. The mark is on a
+  route's `link` lines, and not on its `ends at` line.
+- Hidden entries include folders and links, and are named as they're staged.
 - A backslash is doubled, and control characters and bytes that aren't UTF-8 are written as `\xNN`.
